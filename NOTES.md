@@ -1,0 +1,15 @@
+# Notes
+
+## Open questions
+- **Who is cleared?** SPEC.md doesn't say. A clerk clears one person for one passage, and nobody else hears it. That includes clerks, until they're cleared themselves.
+- **Who may fetch a recording at all?** Here it's anyone who has signed in. There's no list of people for each hearing.
+- **Can a passage be sealed without its interpretation?** Here it can't: one command names both, so there's no moment at which only one is sealed. For words that were never interpreted, link a single sample of the other track.
+- **Does a seal cover other microphones?** It covers just the two stretches that the clerk names. If the words can be heard on another track too, that takes another seal.
+
+## Rules that must always hold
+1. Once a passage is sealed, neither it nor its linked interpretation is sent to someone who isn't cleared for it.
+2. Silencing never changes a track's length or timing, and I get every sample that I'm allowed to hear just as it was recorded.
+3. When I come back, I'm told to replace exactly the pieces whose bytes changed.
+4. Only a clerk can add a recording or change its sealing order, and a change to one passage leaves the others as they were.
+5. A seal or a piece that the server confirmed is still there after a crash.
+6. Nobody hears a recording before a clerk publishes it, and after that its audio never changes.
