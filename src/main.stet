@@ -1,4 +1,4 @@
-// hearings --listen HOST:PORT [--data DIR]
+// hearings --listen HOST:PORT --tokens FILE [--data DIR]
 //
 // Delivers court recordings in pieces, with their sealed passages silenced. README.md has the
 // protocol.
@@ -6,6 +6,7 @@ import cli
 import net
 import system
 import tasks
+import server/config
 import server/listener
 import server/saved_state
 import ./state { database }
@@ -13,17 +14,19 @@ import ./talk
 
 data Options is cli.Cli {
   listen: net.Address,  // where clients connect
+  tokens: cli.File,     // who may sign in, with a line of `NAME ROLE TOKEN` for each
   data: cli.File?,      // the folder that holds the recordings (data by default)
 }
 
-fn run_listener(address: net.Address) {
+fn run_listener(options: Options) {
   has_listened = listener.serve(
-    address.host,
-    address.port,
+    options.listen.host,
+    options.listen.port,
     talk.options,
-    port => Console.line("listening on {address.line_with_port(port)}"),
+    port => Console.line("listening on {options.listen.line_with_port(port)}"),
     connection => talk.handle_connection(edit connection),
     talk.send_goodbye,
+    background: () => config.reload_tokens(options.tokens.path(), 1s),
   )
   if not has_listened { tasks.quit(1) }
 }
@@ -34,7 +37,8 @@ fn main() {
   system.private_file_modes()  // so that this machine's other users can't read the recordings
   options = cli.read<Options>("hearings")
   data: Path = options.data?.path() else "data"
-  with saved_state.Store = database.open_in(data, saved_state.Options {}) {
-    database.upkeep().run(() => run_listener(options.listen))
+  var tokens = config.LiveTokensState.new(config.tokens_from_file(options.tokens.path()))
+  with config.LiveTokens = edit tokens, saved_state.Store = database.open_in(data) {
+    database.upkeep().run(() => run_listener(options))
   }
 }

@@ -1,10 +1,47 @@
 // These tests run the real main on a simulated network, disk and clock.
-import server/scenarios { checkpoint, power_loss, send_sigterm, start, write_bytes }
+import server/scenarios {
+  checkpoint, close, power_loss, send_sigterm, start, wait, write_bytes, write_file,
+}
 
 with scenarios
 
+// Rosa is the clerk. Each person's connection is named after them.
+const roles = [("rosa", 2), ("ana", 1), ("beto", 1)]
+
+fn token_of(person: Str) -> Text { "{person}-0123456789abcdef" }
+
+fn tokens_file(listed: [(Str, Int)]) -> Text {
+  listed.map(((person, role)) => "{person} {role} {token_of(person)}\n").join("")
+}
+
 fn with_server(scenario: fn()) {
-  scenarios.run(main, settings: ["--listen", "127.0.0.1:8090"], scenario)
+  scenarios.run(
+    main,
+    settings: ["--listen", "127.0.0.1:8090", "--tokens", "tokens"],
+    files: [("tokens", tokens_file(roles).bytes)],
+    () => {
+      for (person, _) in roles { sign_in(person) }
+      scenario()
+    },
+  )
+}
+
+fn sign_in(person: Str) {
+  expect send(person, "AUTH {token_of(person)}").starts_with("OK {person} ")
+}
+
+// Gives everyone a new connection.
+fn reconnect() {
+  for (person, _) in roles {
+    close(person)
+    sign_in(person)
+  }
+}
+
+fn restart_after_power_loss() {
+  power_loss()
+  start([])
+  reconnect()
 }
 
 // Sends a line on the named connection, which stays open. Returns the reply, which is empty if
@@ -17,19 +54,54 @@ fn send(connection: Str, line: Str) -> Text {
 
 test "a recording is cut into pieces of one second, and survives a power failure" {
   with_server(() => {
-    expect send("a", "CREATE audiencia-ñ 4 10 quechua spanish") == "OK 3"
-    expect send("a", "CREATE even 4 8 quechua spanish") == "OK 2"
-    power_loss()
-    start([])
-    expect send("b", "INFO audiencia-ñ") == "OK 4 10 3 quechua spanish"
-    expect send("b", "INFO other") == "ERR missing"
+    expect send("rosa", "CREATE audiencia-ñ 4 10 quechua spanish") == "OK 3"
+    expect send("rosa", "CREATE even 4 8 quechua spanish") == "OK 2"
+    restart_after_power_loss()
+    expect send("rosa", "INFO audiencia-ñ") == "OK 4 10 3 quechua spanish"
+    expect send("rosa", "INFO other") == "ERR missing"
   })
 }
 
 test "CREATE can be repeated, but can't replace a recording" {
   with_server(() => {
-    for _ in 0..2 { expect send("a", "CREATE h 4 10 quechua spanish") == "OK 3" }
-    expect send("a", "CREATE h 4 11 quechua spanish") == "ERR exists"
+    for _ in 0..2 {
+      expect send("rosa", "CREATE h 4 10 quechua spanish") == "OK 3"
+    }
+
+    expect send("rosa", "CREATE h 4 11 quechua spanish") == "ERR exists"
+  })
+}
+
+// ## Signing in
+
+test "nothing is run without a valid token" {
+  first_line = each("INFO h", "AUTH", "AUTH ", "AUTH rosa", "AUTH {token_of("nadie")}")
+  with_server(() => {
+    reply = write_bytes("stranger", "{first_line}\nCREATE h 4 10 quechua\n", 10s)
+    expect reply.bytes() == "ERR token\n"
+    expect reply.is_closed()
+    expect send("rosa", "INFO h") == "ERR missing"
+  })
+}
+
+test "an interpreter can't make a clerk's requests" {
+  with_server(() => {
+    expect send("second", "AUTH {token_of("ana")}") == "OK ana interpreter"
+    expect send("ana", "CREATE h 4 10 quechua") == "ERR denied"
+    expect send("rosa", "INFO h") == "ERR missing"
+  })
+}
+
+test "a change to the tokens file reaches connections that are already open" {
+  with_server(() => {
+    write_file("tokens", tokens_file([("rosa", 1), ("beto", 2)]))
+    wait(3s)
+    expect send("rosa", "CREATE h 4 10 quechua") == "ERR denied"
+    expect send("beto", "CREATE h 4 10 quechua") == "OK 3"
+
+    reply = write_bytes("ana", "INFO h\n", 10s)
+    expect reply.bytes() == "ERR token\n"
+    expect reply.is_closed()
   })
 }
 
@@ -53,16 +125,17 @@ test "a malformed line closes the connection, and the lines after it aren't run"
     "INFO {"h".repeat(5_000)}",
   )
   with_server(() => {
-    reply = write_bytes("a", "{line}\nCREATE h 4 10 quechua\n", 10s)
+    reply = write_bytes("rosa", "{line}\nCREATE h 4 10 quechua\n", 10s)
     expect reply.bytes() == "ERR bad\n"
     expect reply.is_closed()
-    expect send("b", "INFO h") == "ERR missing"
+    reconnect()
+    expect send("rosa", "INFO h") == "ERR missing"
   })
 }
 
 test "a shutdown doesn't wait for an idle client" {
   with_server(() => {
-    expect send("a", "INFO h") == "ERR missing"
+    expect send("rosa", "INFO h") == "ERR missing"
     since = checkpoint()
     send_sigterm()
     expect since.exit_codes() == [0]

@@ -5,6 +5,9 @@ import ./rejection { Rejection }
 
 pub type Request = create(recording: Name, layout: Layout) | info(recording: Name)
 
+// Returns the token in a connection's first line.
+pub fn parse_sign_in(line: [u8]) -> Text? { try (try line.utf8()).strip_prefix("AUTH ") }
+
 pub fn parse(line: [u8]) -> Request {
   words = (line.utf8() else fail Rejection.bad).split(' ').list()
   match words[..] {

@@ -1,7 +1,8 @@
-// Handles one connection: it reads each request, and sends the reply.
+// Handles one connection: it signs the caller in, reads each request, and sends the reply.
 import error
 import net
 import server/listener
+import ./access
 import ./commands
 import ./protocol
 import ./rejection { Rejection }
@@ -16,13 +17,15 @@ pub const options: listener.Options = listener.Options {
 }
 
 pub fn handle_connection(edit connection: listener.Connection) {
+  token = sign_in(edit connection) else return
   loop {
     connection.mark_idle()  // A shutdown doesn't wait for a connection that is between requests.
     line = connection.read_line(max_line_size)
-    reply = commands.run(protocol.parse(line)) catch e {
+    reply = respond(edit connection, token, line) catch e {
       match e {
-        // There's no telling where the next request begins, so nothing more is read.
+        // After a bad line there's no telling where the next request begins.
         Rejection(:bad) => return connection.send("ERR bad\n")
+        Rejection(:token) => return connection.send("ERR token\n")
         Rejection(reason) => concat(["ERR {reason.name}\n"])
         error.Error(failure) => {
           Log.line("the store failed: {failure}")
@@ -33,6 +36,26 @@ pub fn handle_connection(edit connection: listener.Connection) {
 
     connection.send(reply)
   }
+}
+
+// Answers the connection's first line, and returns its token if that's valid.
+fn sign_in(edit connection: listener.Connection) -> Text? {
+  connection.mark_idle()
+  line = connection.read_line(max_line_size)
+  if protocol.parse_sign_in(line) is some(token)
+      and access.identify(connection.socket, token) is some(caller) {
+    connection.send("OK {caller.name} {caller.role.name}\n")
+    return token
+  }
+
+  connection.send("ERR token\n")
+  none
+}
+
+fn respond(edit connection: listener.Connection, token: Str, line: [u8]) -> List<u8> {
+  request = protocol.parse(line)
+  caller = access.identify(connection.socket, token) else fail Rejection.token
+  commands.run(caller, request)
 }
 
 pub fn send_goodbye(socket: net.Conn, reason: listener.EndReason) {
