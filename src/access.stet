@@ -3,6 +3,7 @@ import net
 import server/auth_throttle
 import server/config
 import ./protocol { Request }
+import ./state { Recording }
 
 const clerk_role = 2  // As it's written in the tokens file. Anyone else is an interpreter.
 
@@ -21,6 +22,10 @@ pub fn identify(socket: net.Conn, token: Str) -> Caller? {
 pub fn Caller.may_make(self, request: Request) -> Bool {
   match request {
     :info(..) => true
-    :create(..) => @role is :clerk
+    :create(..) | :put(..) | :uploaded(..) | :publish(..) => @role is :clerk
   }
+}
+
+pub fn Caller.may_see(self, recording: Recording) -> Bool {
+  recording.is_published or @role is :clerk
 }

@@ -1,14 +1,24 @@
 // The shape of a recording, and how its tracks are cut into pieces. A piece is one second of one
 // track, apart from the last, which holds whatever is left.
 import ./names { Name }
+import ./rejection { Rejection }
 
 const max_tracks = 16
 const max_rate = 192_000
 const max_samples = 1 << 40
 
+pub const bytes_per_sample = 2
+pub const max_piece_size = bytes_per_sample * max_rate
+
 pub type Rate = Int where 1 <= it <= max_rate  // In samples per second.
 pub type Length = Int where 1 <= it <= max_samples
+pub type Position = Int where 0 <= it <= max_samples
 pub type Tracks = List<Name> where 1 <= it.size <= max_tracks and Set.of(it).size == it.size
+
+// The samples of one track from `start` up to `end`, which isn't included.
+pub data Span { track: Name, start: Position, end: Position } where start < end
+
+pub fn Span.length(self) -> Length { @end - @start }
 
 // Every track has the same rate and length, so sample n is the same instant on all of them.
 pub data Layout { rate: Rate, length: Length, tracks: Tracks }
@@ -18,4 +28,19 @@ pub fn Layout.piece_count(self) -> Length {
   claim (result - 1) * @rate < @length <= result * @rate
 
   @length.ceil_div(@rate)
+}
+
+pub fn Layout.span_of_piece(self, track: Name, index: Int) -> Span {
+  claim succeeds == (@tracks.has(track) and 0 <= index and index * @rate < @length)
+
+  // **Timing.** Piece n begins n seconds in, and ends where the next begins or the track ends.
+  claim if succeeds {
+    result.track == track
+      and result.start == index * @rate
+      and result.end == min((index + 1) * @rate, @length)
+  }
+
+  if not @tracks.has(track) or not 0 <= index < @piece_count() { fail Rejection.range }
+  start = index * @rate
+  Span { track, start, end: min(start + @rate, @length) }
 }

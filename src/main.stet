@@ -9,6 +9,7 @@ import tasks
 import server/config
 import server/listener
 import server/saved_state
+import server/saved_state_disk
 import ./state { database }
 import ./talk
 
@@ -38,7 +39,8 @@ fn main() {
   options = cli.read<Options>("hearings")
   data: Path = options.data?.path() else "data"
   var tokens = config.LiveTokensState.new(config.tokens_from_file(options.tokens.path()))
-  with config.LiveTokens = edit tokens, saved_state.Store = database.open_in(data) {
+  with config.LiveTokens = edit tokens,
+      saved_state.Store = saved_state_disk.open_in(database, data) {
     database.upkeep().run(() => run_listener(options))
   }
 }

@@ -1,4 +1,6 @@
 // These tests run the real main on a simulated network, disk and clock.
+import codec
+import sha256
 import server/scenarios {
   checkpoint, close, power_loss, send_sigterm, start, wait, write_bytes, write_file,
 }
@@ -50,6 +52,26 @@ fn send(connection: Str, line: Str) -> Text {
   write_bytes(connection, "{line}\n", 10s).bytes().utf8_lossy().trim_end()
 }
 
+fn digest_of(bytes: [u8]) -> Text { codec.hex(sha256.sha256(bytes)) }
+
+// `place` is the recording, the track and the piece's index.
+fn put(person: Str, place: Str, bytes: [u8]) -> Text {
+  request = concat(["PUT {place} {bytes.size} {digest_of(bytes)}\n", bytes])
+  write_bytes(person, request, 10s).bytes().utf8_lossy().trim_end()
+}
+
+// The tracks of the hearing "h". Each sample is a pair of letters, and there are four to a second.
+const quechua = ["AaBbCcDd", "EeFfGgHh", "IiJj"]
+const spanish = ["KkLlMmNn", "OoPpQqRr", "SsTt"]
+
+fn upload_hearing() {
+  expect send("rosa", "CREATE h 4 10 quechua spanish") == "OK 3"
+  for index in 0..3 {
+    expect put("rosa", "h quechua {index}", quechua[index]) == "OK {index}"
+    expect put("rosa", "h spanish {index}", spanish[index]) == "OK {index}"
+  }
+}
+
 // ## Recordings
 
 test "a recording is cut into pieces of one second, and survives a power failure" {
@@ -57,7 +79,7 @@ test "a recording is cut into pieces of one second, and survives a power failure
     expect send("rosa", "CREATE audiencia-ñ 4 10 quechua spanish") == "OK 3"
     expect send("rosa", "CREATE even 4 8 quechua spanish") == "OK 2"
     restart_after_power_loss()
-    expect send("rosa", "INFO audiencia-ñ") == "OK 4 10 3 quechua spanish"
+    expect send("rosa", "INFO audiencia-ñ") == "OK draft 4 10 3 quechua spanish"
     expect send("rosa", "INFO other") == "ERR missing"
   })
 }
@@ -69,6 +91,54 @@ test "CREATE can be repeated, but can't replace a recording" {
     }
 
     expect send("rosa", "CREATE h 4 11 quechua spanish") == "ERR exists"
+  })
+}
+
+// ## Uploading
+
+test "an upload resumes after a power failure, and can't be published until it's whole" {
+  with_server(() => {
+    expect send("rosa", "CREATE h 4 6 quechua spanish") == "OK 2"
+    expect put("rosa", "h quechua 0", "AaBbCcDd") == "OK 0"
+    expect put("rosa", "h quechua 1", "EeFf") == "OK 1"
+    expect put("rosa", "h spanish 0", "KkLlMmNn") == "OK 0"
+    restart_after_power_loss()
+
+    expect send("rosa", "UPLOADED h") == "OK 2 1"
+    expect send("rosa", "PUBLISH h") == "ERR incomplete"
+    expect put("rosa", "h spanish 0", "KkLlMmNn") == "OK 0"
+    expect send("rosa", "UPLOADED h") == "OK 2 1"
+    expect put("rosa", "h spanish 1", "OoPp") == "OK 1"
+    for _ in 0..2 { expect send("rosa", "PUBLISH h") == "OK published" }
+  })
+}
+
+test "a piece that doesn't fit its place or its digest is rejected" {
+  with_server(() => {
+    expect send("rosa", "CREATE h 4 6 quechua spanish") == "OK 2"
+    expect put("rosa", "other quechua 0", "AaBbCcDd") == "ERR missing"
+    expect put("rosa", "h aymara 0", "AaBbCcDd") == "ERR range"
+    expect put("rosa", "h quechua 2", "AaBbCcDd") == "ERR range"
+    expect put("rosa", "h quechua 1", "EeFf") == "ERR incomplete"
+    expect put("rosa", "h quechua 0", "AaBbCcD") == "ERR size"
+    expect put("rosa", "h quechua 0", "") == "ERR size"
+    expect put("ana", "h quechua 0", "AaBbCcDd") == "ERR denied"
+
+    damaged = "PUT h quechua 0 8 {digest_of("AaBbCcDd")}\nAaBbCcDx"
+    expect write_bytes("rosa", damaged, 10s).bytes() == "ERR checksum\n"
+    expect send("rosa", "UPLOADED h") == "OK 0 0"
+  })
+}
+
+test "a draft is hidden from interpreters, and published audio can't be replaced" {
+  with_server(() => {
+    upload_hearing()
+    expect send("ana", "INFO h") == "ERR missing"
+    for line in ["UPLOADED h", "PUBLISH h"] { expect send("ana", line) == "ERR denied" }
+
+    expect send("rosa", "PUBLISH h") == "OK published"
+    expect send("ana", "INFO h") == "OK published 4 10 3 quechua spanish"
+    expect put("rosa", "h quechua 0", "XxXxXxXx") == "ERR published"
   })
 }
 
@@ -121,6 +191,8 @@ test "a malformed line closes the connection, and the lines after it aren't run"
     "CREATE h 4 99999999999999999999 quechua",
     "CREATE h 4 10 quechua quechua",
     "CREATE h 4 10 a b c d e f g h i j k l m n o p q",
+    "PUT h quechua 0 384001 {digest_of("")}",
+    "PUT h quechua 0 2 abcd",
     "INFO {"h".repeat(129)}",
     "INFO {"h".repeat(5_000)}",
   )

@@ -1,8 +1,13 @@
 // Why a request was rejected. The client gets "ERR" and the case's name.
 pub type Rejection =
-  | bad      // It isn't a command, or an argument is malformed. The connection is closed.
-  | token    // The token is unknown or withdrawn. The connection is closed.
-  | denied   // Only a clerk may do that.
-  | missing  // There's no such recording.
-  | exists   // The name is taken by something different.
-  | full     // There's no room for another.
+  | bad         // It isn't a command, or an argument is malformed. The connection is closed.
+  | token       // The token is unknown or withdrawn. The connection is closed.
+  | denied      // Only a clerk may do that.
+  | missing     // There's no such recording.
+  | exists      // The name is taken by something different.
+  | full        // There's no room for another.
+  | range       // The recording has no such track or piece.
+  | size        // The upload isn't the size of that piece.
+  | checksum    // The upload doesn't match its digest.
+  | incomplete  // A piece that has to come first hasn't been uploaded.
+  | published   // The recording is published, so its audio can't change.

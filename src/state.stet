@@ -3,13 +3,21 @@ import server/saved_state
 import server/store
 import ./layout { Layout }
 import ./names { Name }
+import ./pieces { Digest, Fingerprint, Piece }
 import ./rejection { Rejection }
 
 const max_recordings = 1_000_000
 
-pub data Recording { layout: Layout }
+// A recording begins as a draft, which only clerks can see.
+pub data Recording { layout: Layout, is_published: Bool = false }
 
-pub type State { recordings: store.Table<Name, Recording> = store.Table(max_rows: max_recordings) }
+type PieceKey = (Name, Name, Int)  // The recording, the track and the piece's index.
+
+pub type State {
+  recordings: store.Table<Name, Recording> = store.Table(max_rows: max_recordings),
+  pieces: store.Table<PieceKey, Piece, store.OnDisk> = store.Table(),
+  fingerprints: store.Table<PieceKey, Fingerprint, store.OnDisk> = store.Table(),
+}
 
 pub State is store.Tables
 
@@ -17,13 +25,23 @@ pub const database = saved_state.Database<State>.new()
 
 pub State is saved_state.Stored {
   fn rules(before: State, after: State, edit tx: saved_state.Tx) {
-    keeps_layout = after.recordings.all_changes(before.recordings, (_, was, now) => {
-      was is none or was?.layout == now?.layout
+    keeps_recordings = after.recordings.all_changes(before.recordings, (_, was, now) => {
+      earlier = was else return true
+      later = now else return false
+      later.layout == earlier.layout and (later.is_published or not earlier.is_published)
     })
 
-    tx.guard_rule("a recording is never removed, and its layout never changes", keeps_layout)
+    tx.guard_rule("a recording is never removed, reshaped or taken back", keeps_recordings)
+
+    keeps_audio = after.pieces.all_changes(before.pieces, (key, _, _) => before.is_draft(key.0))
+      and after.fingerprints.all_changes(before.fingerprints, (key, _, _) => before.is_draft(key.0))
+    tx.guard_rule("only a draft's audio can change", keeps_audio)
   }
 }
+
+// ## Recordings
+
+fn State.is_draft(self, name: Name) -> Bool { @recordings.get(name)?.is_published == false }
 
 pub fn State.recording(self, name: Name) -> Recording {
   @recordings.get(name) else fail Rejection.missing
@@ -38,4 +56,34 @@ pub fn State.create(edit self, name: Name, layout: Layout) {
 
   if @recordings.size() >= max_recordings { fail Rejection.full }
   @recordings.insert(name, Recording { layout })
+}
+
+pub fn State.publish(edit self, name: Name) {
+  var recording = @recording(name)
+  count = recording.layout.piece_count()
+  if recording.layout.tracks.any(track => @uploaded_count(name, track) < count) {
+    fail Rejection.incomplete
+  }
+
+  recording.is_published = true
+  @recordings.put(name, recording)
+}
+
+// ## Pieces
+
+// A track is uploaded in order, so this is also the index of the piece to send next.
+pub fn State.uploaded_count(self, name: Name, track: Name) -> Int {
+  @fingerprints.count_under((name, track))
+}
+
+// Adds a track's next piece, or replaces an earlier one.
+pub fn State.upload(edit self, name: Name, track: Name, index: Int, bytes: [u8], digest: Digest) {
+  recording = @recording(name)
+  if recording.is_published { fail Rejection.published }
+  span = recording.layout.span_of_piece(track, index)
+  if index > 0 and not @fingerprints.has((name, track, index - 1)) { fail Rejection.incomplete }
+
+  (piece, fingerprint) = pieces.receive(span, bytes, digest)
+  @pieces.put((name, track, index), piece)
+  @fingerprints.put((name, track, index), fingerprint)
 }

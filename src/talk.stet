@@ -4,13 +4,13 @@ import net
 import server/listener
 import ./access
 import ./commands
+import ./layout { max_piece_size }
 import ./protocol
 import ./rejection { Rejection }
 
-const max_line_size = 4_096
-
 pub const options: listener.Options = listener.Options {
   files_per_connection: 0,
+  memory_per_connection: 3 * max_piece_size,
   idle_timeout: 5m,
   read_timeout: 1m,
   shutdown_timeout: 4s,
@@ -20,13 +20,13 @@ pub fn handle_connection(edit connection: listener.Connection) {
   token = sign_in(edit connection) else return
   loop {
     connection.mark_idle()  // A shutdown doesn't wait for a connection that is between requests.
-    line = connection.read_line(max_line_size)
-    reply = respond(edit connection, token, line) catch e {
+    reply = respond(edit connection, token) catch e {
       match e {
         // After a bad line there's no telling where the next request begins.
         Rejection(:bad) => return connection.send("ERR bad\n")
         Rejection(:token) => return connection.send("ERR token\n")
         Rejection(reason) => concat(["ERR {reason.name}\n"])
+        listener.EndReason(reason) => fail reason
         error.Error(failure) => {
           Log.line("the store failed: {failure}")
           return connection.send("ERR down\n")
@@ -41,8 +41,7 @@ pub fn handle_connection(edit connection: listener.Connection) {
 // Answers the connection's first line, and returns its token if that's valid.
 fn sign_in(edit connection: listener.Connection) -> Text? {
   connection.mark_idle()
-  line = connection.read_line(max_line_size)
-  if protocol.parse_sign_in(line) is some(token)
+  if protocol.read_sign_in(edit connection) is some(token)
       and access.identify(connection.socket, token) is some(caller) {
     connection.send("OK {caller.name} {caller.role.name}\n")
     return token
@@ -52,8 +51,8 @@ fn sign_in(edit connection: listener.Connection) -> Text? {
   none
 }
 
-fn respond(edit connection: listener.Connection, token: Str, line: [u8]) -> List<u8> {
-  request = protocol.parse(line)
+fn respond(edit connection: listener.Connection, token: Str) -> List<u8> {
+  request = protocol.read_request(edit connection)
   caller = access.identify(connection.socket, token) else fail Rejection.token
   commands.run(caller, request)
 }
