@@ -5,7 +5,9 @@ import server/config
 import ./protocol { Request }
 import ./state { Recording }
 
-const clerk_role = 2  // As it's written in the tokens file. Anyone else is an interpreter.
+// The roles as they're written in the tokens file.
+const interpreter_role = 1
+const clerk_role = 2
 
 pub type Role = interpreter | clerk
 
@@ -16,7 +18,15 @@ pub type Caller { pub readonly name: Text, pub readonly role: Role }
 pub fn identify(socket: net.Conn, token: Str) -> Caller? {
   tokens = config.LiveTokens.tokens()
   :valid(name) = auth_throttle.verify_token_text(socket, token, tokens.value) else return none
-  Caller { name, role: if tokens.names_with(clerk_role).has(name) { :clerk } else { :interpreter } }
+  Caller { name, role: role_of(name, tokens.value) }
+}
+
+// A token only proves a name. So a name that's listed in both roles gets the lesser one, or its
+// interpreter's token would have a clerk's powers.
+fn role_of(name: Str, tokens: config.Tokens) -> Role {
+  is_clerk =
+    tokens.names_with(clerk_role).has(name) and not tokens.names_with(interpreter_role).has(name)
+  if is_clerk { :clerk } else { :interpreter }
 }
 
 pub fn Caller.may_make(self, request: Request) -> Bool {

@@ -162,6 +162,14 @@ test "an interpreter can't make a clerk's requests" {
   })
 }
 
+test "a name that's listed in both roles is an interpreter" {
+  with_server(() => {
+    write_file("tokens", tokens_file(roles) + "ana 2 another-0123456789abcdef\n")
+    wait(3s)
+    expect send("ana", "CREATE h 4 10 quechua") == "ERR denied"
+  })
+}
+
 test "a change to the tokens file reaches connections that are already open" {
   with_server(() => {
     write_file("tokens", tokens_file([("rosa", 1), ("beto", 2)]))
