@@ -29,10 +29,13 @@ fn role_of(name: Str, tokens: config.Tokens) -> Role {
   if is_clerk { :clerk } else { :interpreter }
 }
 
+pub fn has_token(person: Str) -> Bool { config.LiveTokens.tokens().has(person) }
+
 pub fn Caller.may_make(self, request: Request) -> Bool {
   match request {
     :info(..) => true
-    :create(..) | :put(..) | :uploaded(..) | :publish(..) => @role is :clerk
+    :create(..) | :put(..) | :uploaded(..) | :publish(..) | :amend(..) | :order(..) =>
+      @role is :clerk
   }
 }
 

@@ -2,7 +2,9 @@
 import server/rules
 import server/store
 import ./access { Caller }
+import ./layout { Span }
 import ./names { Name }
+import ./orders { Amendment }
 import ./protocol { Request }
 import ./rejection { Rejection }
 import ./state { database }
@@ -27,6 +29,8 @@ pub fn run(caller: Caller, request: Request) -> List<u8> {
       database.change(rules.no_caller(), (state, _) => state.publish(name))
       ok("published")
     }
+    :amend(name, amendment) => amend(caller, name, amendment)
+    :order(name) => show_order(name)
     :info(name) => info(caller, name)
   }
 }
@@ -39,6 +43,28 @@ fn uploaded(name: Name) -> List<u8> {
   ok(counts.join(" "))
 }
 
+fn amend(caller: Caller, name: Name, amendment: Amendment) -> List<u8> {
+  // A misspelled name would clear whoever is later given it.
+  if amendment is :clear(_, person) and not access.has_token(person) { fail Rejection.person }
+
+  version = database.change(rules.no_caller(), (state, _) => state.amend(name, amendment))
+  Log.line("{caller.name} amended the order of {name}, which is now at version {version}")
+  ok("{version}")
+}
+
+fn show_order(name: Name) -> List<u8> {
+  recording = database.state().recording(name)
+  var lines = recording.order.seals.map((seal_name, seal) => {
+    spans = [seal.passage.original, seal.passage.interpretation].map(span => span_text(span))
+    ([seal_name] + spans + seal.cleared.keys().sorted()).join(" ")
+  })
+
+  lines.sort()
+  listing("{recording.version} {lines.size}", lines)
+}
+
+fn span_text(span: Span) -> Text { "{span.track} {span.start} {span.end}" }
+
 fn info(caller: Caller, name: Name) -> List<u8> {
   recording = database.state().recording(name)
   if not caller.may_see(recording) { fail Rejection.missing }
@@ -48,3 +74,9 @@ fn info(caller: Caller, name: Name) -> List<u8> {
 }
 
 fn ok(words: Str) -> List<u8> { concat(["OK {words}\n"]) }
+
+fn listing(words: Str, lines: [Text]) -> List<u8> {
+  var reply = ok(words)
+  for line in lines { reply.extend("{line}\n") }
+  reply
+}

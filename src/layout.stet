@@ -23,6 +23,8 @@ pub fn Span.length(self) -> Length { @end - @start }
 // Every track has the same rate and length, so sample n is the same instant on all of them.
 pub data Layout { rate: Rate, length: Length, tracks: Tracks }
 
+pub fn Layout.has(self, span: Span) -> Bool { @tracks.has(span.track) and span.end <= @length }
+
 pub fn Layout.piece_count(self) -> Length {
   // The pieces reach the end of the track, and none of them is empty.
   claim (result - 1) * @rate < @length <= result * @rate

@@ -1,6 +1,7 @@
 // These tests run the real main on a simulated network, disk and clock.
 import codec
 import sha256
+import tasks
 import server/scenarios {
   checkpoint, close, power_loss, send_sigterm, start, wait, write_bytes, write_file,
 }
@@ -70,6 +71,11 @@ fn upload_hearing() {
     expect put("rosa", "h quechua {index}", quechua[index]) == "OK {index}"
     expect put("rosa", "h spanish {index}", spanish[index]) == "OK {index}"
   }
+}
+
+fn publish_hearing() {
+  upload_hearing()
+  expect send("rosa", "PUBLISH h") == "OK published"
 }
 
 // ## Recordings
@@ -142,6 +148,80 @@ test "a draft is hidden from interpreters, and published audio can't be replaced
   })
 }
 
+// ## Sealing orders
+
+test "a clerk seals, clears, revokes and unseals, and each change is a new version" {
+  with_server(() => {
+    publish_hearing()
+    expect send("rosa", "ORDER h") == "OK 0 0"
+    expect send("rosa", "SEAL h witness quechua 1 3 spanish 3 6") == "OK 1"
+    expect send("rosa", "SEAL h address spanish 6 8 quechua 6 10") == "OK 2"
+    expect send("rosa", "CLEAR h witness beto") == "OK 3"
+    expect send("rosa", "CLEAR h witness ana") == "OK 4"
+    restart_after_power_loss()
+    expect send("rosa", "ORDER h")
+      == "OK 4 2\naddress spanish 6 8 quechua 6 10\nwitness quechua 1 3 spanish 3 6 ana beto"
+
+    expect send("rosa", "REVOKE h witness ana") == "OK 5"
+    expect send("rosa", "UNSEAL h address") == "OK 6"
+    expect send("rosa", "ORDER h") == "OK 6 1\nwitness quechua 1 3 spanish 3 6 beto"
+  })
+}
+
+test "an amendment that's repeated or rejected leaves the order as it was" {
+  with_server(() => {
+    publish_hearing()
+    expect send("rosa", "SEAL h p quechua 1 3 spanish 3 6") == "OK 1"
+    expect send("rosa", "CLEAR h p ana") == "OK 2"
+    for (line, reply) in [
+      ("SEAL h p quechua 1 3 spanish 3 6", "OK 2"),
+      ("CLEAR h p ana", "OK 2"),
+      ("SEAL h p quechua 1 2 spanish 3 6", "ERR exists"),
+      ("SEAL other q quechua 1 3 spanish 3 6", "ERR missing"),
+      ("SEAL h q quechua 1 11 spanish 3 6", "ERR range"),
+      ("SEAL h q quechua 1 3 spanish 3 11", "ERR range"),
+      ("SEAL h q quechua 1 3 aymara 3 6", "ERR range"),
+      ("SEAL h q quechua 1 3 quechua 3 6", "ERR link"),
+      ("SEAL h q quechua 1 3 spanish 0 6", "ERR link"),
+      ("UNSEAL h q", "ERR missing"),
+      ("CLEAR h q ana", "ERR missing"),
+      ("CLEAR h p anna", "ERR person"),
+      ("REVOKE h q ana", "ERR missing"),
+      ("REVOKE h p anna", "ERR person"),
+    ] {
+      expect send("rosa", line) == reply
+    }
+
+    for line in [
+      "SEAL h q quechua 1 3 spanish 3 6",
+      "UNSEAL h p",
+      "CLEAR h p beto",
+      "REVOKE h p ana",
+      "ORDER h",
+    ] {
+      expect send("beto", line) == "ERR denied"
+    }
+
+    expect send("rosa", "ORDER h") == "OK 2 1\np quechua 1 3 spanish 3 6 ana"
+  })
+}
+
+test "seals that are made at once are all kept, and only one of them gets a contested name" {
+  with_server(() => {
+    expect send("rosa", "CREATE h 4 10 quechua spanish") == "OK 3"
+    for desk in 0..3 {
+      expect send("desk-{desk}", "AUTH {token_of("rosa")}") == "OK rosa clerk"
+    }
+
+    replies = simulate(only: [], () => tasks.map_index(3, desk => {
+      send("desk-{desk}", "SEAL h {["p", "p", "q"][desk]} quechua {desk} 5 spanish 5 6")
+    }))
+
+    expect replies.sorted() == ["ERR exists", "OK 1", "OK 2"]
+    expect send("rosa", "ORDER h").starts_with("OK 2 2\n")
+  })
+}
+
 // ## Signing in
 
 test "nothing is run without a valid token" {
@@ -201,6 +281,9 @@ test "a malformed line closes the connection, and the lines after it aren't run"
     "CREATE h 4 10 a b c d e f g h i j k l m n o p q",
     "PUT h quechua 0 384001 {digest_of("")}",
     "PUT h quechua 0 2 abcd",
+    "SEAL h p quechua 1 3",
+    "SEAL h p quechua 3 3 spanish 4 5",
+    "SEAL h p quechua 1 3 spanish 5 4",
     "INFO {"h".repeat(129)}",
     "INFO {"h".repeat(5_000)}",
   )

@@ -1,8 +1,9 @@
 // Reads and parses requests. README.md lists the commands.
 import codec
 import server/listener
-import ./layout { Layout, Length, max_piece_size, Rate, Tracks }
+import ./layout { Layout, Length, max_piece_size, Position, Rate, Span, Tracks }
 import ./names { Name }
+import ./orders { Amendment, Passage }
 import ./pieces { Digest }
 import ./rejection { Rejection }
 
@@ -13,6 +14,8 @@ pub type Request =
   | put(recording: Name, track: Name, index: Int, digest: Digest, bytes: List<u8>)
   | uploaded(recording: Name)
   | publish(recording: Name)
+  | amend(recording: Name, amendment: Amendment)
+  | order(recording: Name)
   | info(recording: Name)
 
 // Returns the token in a connection's first line.
@@ -37,6 +40,14 @@ pub fn read_request(edit connection: listener.Connection) -> Request {
     )
     ["UPLOADED", recording] => :uploaded(parse_name(recording))
     ["PUBLISH", recording] => :publish(parse_name(recording))
+    ["SEAL", recording, name, ..] =>
+      :amend(parse_name(recording), :seal(parse_name(name), parse_passage(words[3..])))
+    ["UNSEAL", recording, name] => :amend(parse_name(recording), :unseal(parse_name(name)))
+    ["CLEAR", recording, name, person] =>
+      :amend(parse_name(recording), :clear(parse_name(name), parse_name(person)))
+    ["REVOKE", recording, name, person] =>
+      :amend(parse_name(recording), :revoke(parse_name(name), parse_name(person)))
+    ["ORDER", recording] => :order(parse_name(recording))
     ["INFO", recording] => :info(parse_name(recording))
     else => fail Rejection.bad
   }
@@ -55,6 +66,21 @@ fn parse_layout(rate: Str, length: Str, tracks: [Str]) -> Layout {
     length: Length.of(parse_number(length)) else fail Rejection.bad,
     tracks: Tracks.of(tracks.map(track => parse_name(track))) else fail Rejection.bad,
   }
+}
+
+fn parse_passage(words: [Str]) -> Passage {
+  [track, start, end, other_track, other_start, other_end] = words else fail Rejection.bad
+  Passage {
+    original: parse_span(track, start, end),
+    interpretation: parse_span(other_track, other_start, other_end),
+  }
+}
+
+fn parse_span(track: Str, first: Str, last: Str) -> Span {
+  start = Position.of(parse_number(first)) else fail Rejection.bad
+  end = Position.of(parse_number(last)) else fail Rejection.bad
+  if start >= end { fail Rejection.bad }
+  Span { track: parse_name(track), start, end }
 }
 
 fn parse_name(word: Str) -> Name { Name.of(word) else fail Rejection.bad }

@@ -3,11 +3,13 @@ pub type Rejection =
   | bad         // It isn't a command, or an argument is malformed. The connection is closed.
   | token       // The token is unknown or withdrawn. The connection is closed.
   | denied      // Only a clerk may do that.
-  | missing     // There's no such recording.
+  | missing     // There's no such recording or sealed passage.
   | exists      // The name is taken by something different.
   | full        // There's no room for another.
-  | range       // The recording has no such track or piece.
+  | range       // The recording has no such track, piece or sample.
   | size        // The upload isn't the size of that piece.
   | checksum    // The upload doesn't match its digest.
   | incomplete  // A piece that has to come first hasn't been uploaded.
   | published   // The recording is published, so its audio can't change.
+  | link        // The interpretation is on the passage's own track, or begins before it.
+  | person      // CLEAR names someone who has no token, or REVOKE someone who isn't cleared.

@@ -3,13 +3,19 @@ import server/saved_state
 import server/store
 import ./layout { Layout }
 import ./names { Name }
+import ./orders { Amendment, Order }
 import ./pieces { Digest, Fingerprint, Piece }
 import ./rejection { Rejection }
 
 const max_recordings = 1_000_000
 
 // A recording begins as a draft, which only clerks can see.
-pub data Recording { layout: Layout, is_published: Bool = false }
+pub data Recording {
+  layout: Layout,
+  is_published: Bool = false,
+  order: Frozen<Order>,
+  version: Int = 0,  // How many times the order has changed.
+}
 
 type PieceKey = (Name, Name, Int)  // The recording, the track and the piece's index.
 
@@ -55,7 +61,7 @@ pub fn State.create(edit self, name: Name, layout: Layout) {
   }
 
   if @recordings.size() >= max_recordings { fail Rejection.full }
-  @recordings.insert(name, Recording { layout })
+  @recordings.insert(name, Recording { layout, order: Frozen.of(Order()) })
 }
 
 pub fn State.publish(edit self, name: Name) {
@@ -67,6 +73,18 @@ pub fn State.publish(edit self, name: Name) {
 
   recording.is_published = true
   @recordings.put(name, recording)
+}
+
+// Returns the order's version afterward.
+pub fn State.amend(edit self, name: Name, amendment: Amendment) -> Int {
+  recording = @recording(name)
+  var order = copy recording.order.value
+  order.amend(recording.layout, amendment)
+  if order == recording.order.value { return recording.version }
+
+  version = recording.version + 1
+  @recordings.put(name, Recording { ..recording, order: Frozen.of(order), version })
+  version
 }
 
 // ## Pieces

@@ -1,0 +1,115 @@
+// A recording's sealing order: which passages are sealed, and who is cleared for each.
+import server/store
+import ./layout { Layout, Span }
+import ./names { Name }
+import ./rejection { Rejection }
+
+const max_seals = 2_000
+const max_cleared = 100
+
+// What was said, and where it's said again in the other language. They're sealed as one.
+pub data Passage { original: Span, interpretation: Span }
+
+pub data Seal { passage: Passage, cleared: Set<Text> = Set() }
+
+pub type Order { pub readonly seals: Map<Text, Seal> = Map() }
+
+pub Order is store.Row
+
+pub type Amendment =
+  | seal(name: Name, passage: Passage)
+  | unseal(name: Name)
+  | clear(name: Name, person: Name)
+  | revoke(name: Name, person: Name)
+
+pub fn Order.new() -> Order { Order {} }
+
+spec fn is_in(span: Span, track: Str, sample: Int) -> Bool {
+  span.track == track and span.start <= sample < span.end
+}
+
+// What an order means: whether this person mustn't hear this sample. Where seals overlap, they have
+// to be cleared for every one.
+pub spec fn Order.withholds(self, person: Str, track: Str, sample: Int) -> Bool {
+  any _, seal in @seals {
+    not seal.cleared.has(person)
+      and (is_in(seal.passage.original, track, sample)
+        or is_in(seal.passage.interpretation, track, sample))
+  }
+}
+
+pub fn Order.amend(edit self, layout: Layout, amendment: Amendment) {
+  // Nobody gets to hear more, unless a seal is lifted or they're the one who is being cleared.
+  claim every person: Text, track: Text, sample: Int {
+    if (old self).withholds(person, track, sample) and not @withholds(person, track, sample) {
+      amendment is :unseal(_) or (amendment is :clear(_, cleared) and cleared == person)
+    }
+  }
+
+  // The other passages are left as they were.
+  claim every other: Text {
+    if other != amendment.name() { @seals.get(other) == (old @seals).get(other) }
+  }
+
+  match amendment {
+    :seal(name, passage) => @seal(layout, name, passage)
+    :unseal(name) => @unseal(name)
+    :clear(name, person) => @clear(name, person)
+    :revoke(name, person) => @revoke(name, person)
+  }
+}
+
+spec fn Amendment.name(self) -> Str {
+  match self {
+    :seal(name, _) | :unseal(name) | :clear(name, _) | :revoke(name, _) => name
+  }
+}
+
+// A seal is never moved, since that would uncover part of it. Repeating one changes nothing.
+fn Order.seal(edit self, layout: Layout, name: Name, passage: Passage) {
+  // A new seal covers just what the clerk asked for, and nobody is cleared for it.
+  claim if succeeds {
+    @seals.get(name) is some(seal)
+      and seal.passage == passage
+      and ((old @seals).has(name) or seal.cleared.is_empty())
+  }
+
+  if not layout.has(passage.original) or not layout.has(passage.interpretation) {
+    fail Rejection.range
+  }
+
+  if not passage.is_linked() { fail Rejection.link }
+  if @seals.get(name) is some(existing) {
+    if existing.passage != passage { fail Rejection.exists }
+    return
+  }
+
+  if @seals.size >= max_seals { fail Rejection.full }
+  @seals[name] = Seal { passage }
+}
+
+// An interpreter may begin while the speaker is still talking, but not before they start.
+fn Passage.is_linked(self) -> Bool {
+  @interpretation.track != @original.track and @interpretation.start >= @original.start
+}
+
+fn Order.unseal(edit self, name: Name) {
+  if @seals.swap_remove(name) is none { fail Rejection.missing }
+}
+
+fn Order.clear(edit self, name: Name, person: Name) {
+  edit seal = @seals.get(name) else fail Rejection.missing
+  if seal.cleared.size >= max_cleared and not seal.cleared.has(person) { fail Rejection.full }
+  seal.cleared.add(person)
+}
+
+// This fails for someone who isn't cleared, so that a misspelled name doesn't look like success.
+fn Order.revoke(edit self, name: Name, person: Name) {
+  claim if succeeds {
+    @seals.get(name) is some(seal) and not seal.cleared.has(person)
+  }
+
+  edit seal = @seals.get(name) else fail Rejection.missing
+  if not seal.cleared.has(person) { fail Rejection.person }
+  seal.cleared.swap_remove(person)
+}
