@@ -1,7 +1,10 @@
 // Carries out requests against the store. A write gets its reply only once it's on disk.
+import codec
+import sha256
 import server/rules
 import server/store
 import ./access { Caller }
+import ./delivery
 import ./layout { Span }
 import ./names { Name }
 import ./orders { Amendment }
@@ -32,6 +35,10 @@ pub fn run(caller: Caller, request: Request) -> List<u8> {
     :amend(name, amendment) => amend(caller, name, amendment)
     :order(name) => show_order(name)
     :info(name) => info(caller, name)
+    :get(name, track, index) => {
+      (version, bytes) = delivery.fetch(caller, name, track, index)
+      concat([ok("{version} {bytes.size} {codec.hex(sha256.sha256(bytes))}"), bytes])
+    }
   }
 }
 

@@ -20,6 +20,11 @@ pub data Span { track: Name, start: Position, end: Position } where start < end
 
 pub fn Span.length(self) -> Length { @end - @start }
 
+pub fn Span.overlap(self, other: Span) -> Span? {
+  (start, end) = (max(@start, other.start), min(@end, other.end))
+  if start < end and @track == other.track { Span { track: @track, start, end } } else { none }
+}
+
 // Every track has the same rate and length, so sample n is the same instant on all of them.
 pub data Layout { rate: Rate, length: Length, tracks: Tracks }
 

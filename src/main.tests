@@ -3,7 +3,8 @@ import codec
 import sha256
 import tasks
 import server/scenarios {
-  checkpoint, close, power_loss, send_sigterm, start, wait, write_bytes, write_file,
+  checkpoint, close, power_loss, send_sigterm, start, wait, write_bytes, write_bytes_until,
+  write_file,
 }
 
 with scenarios
@@ -76,6 +77,21 @@ fn upload_hearing() {
 fn publish_hearing() {
   upload_hearing()
   expect send("rosa", "PUBLISH h") == "OK published"
+}
+
+// Fetches a piece and checks its size and digest. Returns its bytes with a dot for each zero, or
+// else the error.
+fn get(person: Str, place: Str) -> Text {
+  reply = write_bytes(person, "GET {place}\n", 10s).bytes()
+  (header, rest) = reply.cut('\n')
+  ["OK", _, size, digest] = header.utf8_lossy().words().list() else return header.utf8_lossy()
+  bytes = rest else []
+  expect size == "{bytes.size}" and digest == digest_of(bytes)
+  bytes.utf8_lossy().replace("\0", ".")
+}
+
+fn listen(person: Str, track: Str) -> Text {
+  [0, 1, 2].map(index => get(person, "h {track} {index}")).join(" ")
 }
 
 // ## Recordings
@@ -219,6 +235,93 @@ test "seals that are made at once are all kept, and only one of them gets a cont
 
     expect replies.sorted() == ["ERR exists", "OK 1", "OK 2"]
     expect send("rosa", "ORDER h").starts_with("OK 2 2\n")
+  })
+}
+
+// ## Fetching
+
+test "a recording that has no seals is delivered as it was uploaded, once it's published" {
+  with_server(() => {
+    upload_hearing()
+    for person in ["ana", "rosa"] { expect get(person, "h quechua 0") == "ERR missing" }
+
+    expect send("rosa", "PUBLISH h") == "OK published"
+    expect listen("ana", "quechua") == "AaBbCcDd EeFfGgHh IiJj"
+    expect listen("ana", "spanish") == "KkLlMmNn OoPpQqRr SsTt"
+    expect send("ana", "GET h spanish 2") == "OK 0 4 {digest_of("SsTt")}\nSsTt"
+    for place in ["h quechua 3", "h aymara 0", "h quechua 9223372036854775807"] {
+      expect get("ana", place) == "ERR range"
+    }
+  })
+}
+
+test "a passage and its interpretation are silenced for everyone who isn't cleared" {
+  with_server(() => {
+    upload_hearing()
+    expect send("rosa", "SEAL h p quechua 1 5 spanish 6 10") == "OK 1"
+    expect send("rosa", "CLEAR h p beto") == "OK 2"
+    expect send("rosa", "PUBLISH h") == "OK published"
+    for person in ["ana", "rosa"] {
+      expect listen(person, "quechua") == "Aa...... ..FfGgHh IiJj"
+      expect listen(person, "spanish") == "KkLlMmNn OoPp.... ...."
+    }
+
+    expect listen("beto", "quechua") == "AaBbCcDd EeFfGgHh IiJj"
+    expect listen("beto", "spanish") == "KkLlMmNn OoPpQqRr SsTt"
+
+    expect send("rosa", "REVOKE h p beto") == "OK 3"
+    expect listen("beto", "spanish") == "KkLlMmNn OoPp.... ...."
+    expect send("rosa", "UNSEAL h p") == "OK 4"
+    expect listen("ana", "spanish") == "KkLlMmNn OoPpQqRr SsTt"
+  })
+}
+
+test "where seals overlap, being cleared for one doesn't uncover the other" {
+  with_server(() => {
+    publish_hearing()
+    expect send("rosa", "SEAL h wide quechua 0 6 spanish 2 8") == "OK 1"
+    expect send("rosa", "SEAL h narrow spanish 3 4 quechua 4 5") == "OK 2"
+    expect send("rosa", "CLEAR h wide ana") == "OK 3"
+    expect send("rosa", "CLEAR h narrow beto") == "OK 4"
+    expect listen("ana", "quechua") == "AaBbCcDd ..FfGgHh IiJj"
+    expect listen("ana", "spanish") == "KkLlMm.. OoPpQqRr SsTt"
+    expect listen("beto", "quechua") == "........ ....GgHh IiJj"
+    expect listen("beto", "spanish") == "KkLl.... ........ SsTt"
+  })
+}
+
+test "a caller who fetches during a seal gets one order or the other, and then only the new one" {
+  with_server(() => {
+    publish_hearing()
+    (during, after) = simulate(
+      only: [],
+      () => tasks.all(
+        () => send("ana", "GET h spanish 2"),
+        () => {
+          expect send("rosa", "SEAL h p quechua 1 5 spanish 9 10") == "OK 1"
+          get("beto", "h spanish 2")
+        },
+      ),
+    )
+    expect during == "OK 0 4 {digest_of("SsTt")}\nSsTt"
+      or during == "OK 1 4 {digest_of("Ss\0\0")}\nSs\0\0"
+    expect after == "Ss.."
+  })
+}
+
+test "requests that were queued before a seal are silenced if they're answered after it" {
+  with_server(() => {
+    speech = "Ab".repeat(48_000)
+    expect send("rosa", "CREATE h 48000 48000 quechua spanish") == "OK 1"
+    for track in ["quechua", "spanish"] { expect put("rosa", "h {track} 0", speech) == "OK 0" }
+    expect send("rosa", "PUBLISH h") == "OK published"
+
+    // Ana doesn't read yet, so the server is stuck partway through her first piece.
+    early = write_bytes_until("ana", "GET h quechua 0\n".repeat(8), 0s, _ => true).bytes()
+    expect send("rosa", "SEAL h p quechua 0 48000 spanish 0 1") == "OK 1"
+    replies = concat([early, write_bytes("ana", "", 10s).bytes()]).utf8_lossy()
+    expect replies.count("OK 0 96000 ") == 1 and replies.count("OK 1 96000 ") == 7
+    expect replies.count("Ab") == 48_000
   })
 }
 

@@ -38,6 +38,25 @@ pub spec fn Order.withholds(self, person: Str, track: Str, sample: Int) -> Bool 
   }
 }
 
+// Returns the parts of a span that this person mustn't hear. They may overlap.
+pub fn Order.silences(self, person: Str, span: Span) -> List<Span> {
+  claim every part in result { span.start <= part.start and part.end <= span.end }
+  claim every sample in span.start..span.end {
+    @withholds(person, span.track, sample) == any part in result { part.start <= sample < part.end }
+  }
+
+  var parts = List<Span>()
+  for _, seal in @seals {
+    if seal.cleared.has(person) { continue }
+    if span.overlap(seal.passage.original) is some(part) { parts.push(part) }
+    if span.overlap(seal.passage.interpretation) is some(part) { parts.push(part) }
+  }
+
+  parts
+}
+
+// ## Amendments
+
 pub fn Order.amend(edit self, layout: Layout, amendment: Amendment) {
   // Nobody gets to hear more, unless a seal is lifted or they're the one who is being cleared.
   claim every person: Text, track: Text, sample: Int {

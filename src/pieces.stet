@@ -1,7 +1,9 @@
-// A piece of a track as it was recorded. Its samples and its digest are private to this module.
+// A piece of a track as it was recorded. Its samples and its digest are private to this module, so
+// the only audio that other code can send is what `Piece.heard_by` returns.
 import sha256
 import server/store
 import ./layout { bytes_per_sample, Span }
+import ./orders { Order }
 import ./rejection { Rejection }
 
 pub type Digest = [u8; 32]  // SHA-256
@@ -24,4 +26,48 @@ pub fn receive(span: Span, bytes: [u8], digest: Digest) -> (Piece, Fingerprint) 
   if bytes.size != bytes_per_sample * span.length() { fail Rejection.size }
   if sha256.sha256(bytes) != digest { fail Rejection.checksum }
   (Piece { bytes: copy bytes }, Fingerprint { digest })
+}
+
+// Returns the bytes to send to a person. `span` is where the piece lies in the recording.
+pub fn Piece.heard_by(self, person: Str, order: Order, span: Span) -> List<u8> {
+  require @bytes.size == bytes_per_sample * span.length()
+
+  // **Silencing.** A withheld sample is zero, and every other one is as recorded, in its own place.
+  claim result.size == @bytes.size
+  claim every at in 0..result.size {
+    result[at]
+      == if order.withholds(person, span.track, span.start + at / 2) { 0 } else { @bytes[at] }
+  }
+
+  var heard = copy @bytes
+  silences = order.silences(person, span)
+  for done, silence in silences {
+    invariant every at in 0..heard.size {
+      is_silenced = any i in 0..done { silences[i].start <= span.start + at / 2 < silences[i].end }
+      heard[at] == if is_silenced { 0 } else { @bytes[at] }
+    }
+
+    from = bytes_per_sample * (silence.start - span.start)
+    to = bytes_per_sample * (silence.end - span.start)
+    heard[from..to].fill(0)
+  }
+
+  heard
+}
+
+// **No leak.** Whatever was said in the stretches that are withheld from someone, they're sent the
+// same bytes.
+pub proof fn sealed_words_make_no_difference(
+  a: Piece,
+  b: Piece,
+  person: Str,
+  order: Order,
+  span: Span,
+) {
+  require a.bytes.size == b.bytes.size == bytes_per_sample * span.length()
+  require every at in 0..a.bytes.size {
+    a.bytes[at] == b.bytes[at] or order.withholds(person, span.track, span.start + at / 2)
+  }
+
+  claim a.heard_by(person, order, span) == b.heard_by(person, order, span)
 }

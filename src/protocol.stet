@@ -17,6 +17,7 @@ pub type Request =
   | amend(recording: Name, amendment: Amendment)
   | order(recording: Name)
   | info(recording: Name)
+  | get(recording: Name, track: Name, index: Int)
 
 // Returns the token in a connection's first line.
 pub fn read_sign_in(edit connection: listener.Connection) -> Text? {
@@ -49,6 +50,8 @@ pub fn read_request(edit connection: listener.Connection) -> Request {
       :amend(parse_name(recording), :revoke(parse_name(name), parse_name(person)))
     ["ORDER", recording] => :order(parse_name(recording))
     ["INFO", recording] => :info(parse_name(recording))
+    ["GET", recording, track, index] =>
+      :get(parse_name(recording), parse_name(track), parse_number(index))
     else => fail Rejection.bad
   }
 }

@@ -53,6 +53,15 @@ pub fn State.recording(self, name: Name) -> Recording {
   @recordings.get(name) else fail Rejection.missing
 }
 
+// A draft isn't delivered to anyone, since its passages may not all be sealed yet.
+pub fn State.published(self, name: Name) -> Recording {
+  claim if succeeds { result.is_published }
+
+  recording = @recording(name)
+  if not recording.is_published { fail Rejection.missing }
+  recording
+}
+
 // Repeating this changes nothing, so that a client who lost the reply can ask again.
 pub fn State.create(edit self, name: Name, layout: Layout) {
   if @recordings.get(name) is some(existing) {
@@ -104,4 +113,9 @@ pub fn State.upload(edit self, name: Name, track: Name, index: Int, bytes: [u8],
   (piece, fingerprint) = pieces.receive(span, bytes, digest)
   @pieces.put((name, track, index), piece)
   @fingerprints.put((name, track, index), fingerprint)
+}
+
+// The piece has to have been uploaded, as all of a published recording's have.
+pub fn State.piece(self, name: Name, track: Name, index: Int) -> Piece {
+  @pieces.get((name, track, index)) else panic("a published recording has all of its pieces")
 }

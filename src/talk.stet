@@ -34,7 +34,9 @@ pub fn handle_connection(edit connection: listener.Connection) {
       }
     }
 
+    // A piece that was held back to go with later replies could be sealed in the meantime.
     connection.send(reply)
+    connection.flush()
   }
 }
 
