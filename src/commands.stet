@@ -39,6 +39,10 @@ pub fn run(caller: Caller, request: Request) -> List<u8> {
       (version, bytes) = delivery.fetch(caller, name, track, index)
       concat([ok("{version} {bytes.size} {codec.hex(sha256.sha256(bytes))}"), bytes])
     }
+    :repair(name, track, held) => {
+      (version, stale) = delivery.find_stale(caller, name, track, held)
+      listing("{version} {stale.size}", stale.map(index => "{index}"))
+    }
   }
 }
 
@@ -77,7 +81,8 @@ fn info(caller: Caller, name: Name) -> List<u8> {
   if not caller.may_see(recording) { fail Rejection.missing }
   layout = recording.layout
   status = if recording.is_published { "published" } else { "draft" }
-  ok("{status} {layout.rate} {layout.length} {layout.piece_count()} {layout.tracks.join(" ")}")
+  shape = "{layout.rate} {layout.length} {layout.piece_count()} {layout.tracks.join(" ")}"
+  ok("{recording.version} {status} {shape}")
 }
 
 fn ok(words: Str) -> List<u8> { concat(["OK {words}\n"]) }

@@ -94,6 +94,12 @@ fn listen(person: Str, track: Str) -> Text {
   [0, 1, 2].map(index => get(person, "h {track} {index}")).join(" ")
 }
 
+// Each held piece is its index and its bytes, written as `get` returns them.
+fn repair(person: Str, place: Str, held: [(Int, Str)]) -> Text {
+  lines = held.map(((index, bytes)) => "\n{index} {digest_of(bytes.replace(".", "\0"))}")
+  send(person, "REPAIR {place} {held.size}{lines.join("")}")
+}
+
 // ## Recordings
 
 test "a recording is cut into pieces of one second, and survives a power failure" {
@@ -101,7 +107,7 @@ test "a recording is cut into pieces of one second, and survives a power failure
     expect send("rosa", "CREATE audiencia-ñ 4 10 quechua spanish") == "OK 3"
     expect send("rosa", "CREATE even 4 8 quechua spanish") == "OK 2"
     restart_after_power_loss()
-    expect send("rosa", "INFO audiencia-ñ") == "OK draft 4 10 3 quechua spanish"
+    expect send("rosa", "INFO audiencia-ñ") == "OK 0 draft 4 10 3 quechua spanish"
     expect send("rosa", "INFO other") == "ERR missing"
   })
 }
@@ -159,7 +165,7 @@ test "a draft is hidden from interpreters, and published audio can't be replaced
     for line in ["UPLOADED h", "PUBLISH h"] { expect send("ana", line) == "ERR denied" }
 
     expect send("rosa", "PUBLISH h") == "OK published"
-    expect send("ana", "INFO h") == "OK published 4 10 3 quechua spanish"
+    expect send("ana", "INFO h") == "OK 0 published 4 10 3 quechua spanish"
     expect put("rosa", "h quechua 0", "XxXxXxXx") == "ERR published"
   })
 }
@@ -325,6 +331,67 @@ test "requests that were queued before a seal are silenced if they're answered a
   })
 }
 
+// ## Repairing
+
+test "a returning caller is told to replace just the pieces that changed" {
+  with_server(() => {
+    publish_hearing()
+    original = [(0, "KkLlMmNn"), (1, "OoPpQqRr"), (2, "SsTt")]
+    expect repair("ana", "h spanish", original) == "OK 0 0"
+
+    // The interpretation starts and ends exactly on the edges of piece 1.
+    expect send("rosa", "SEAL h p quechua 0 2 spanish 4 8") == "OK 1"
+    expect send("ana", "INFO h").starts_with("OK 1 published ")
+    expect repair("ana", "h spanish", original) == "OK 1 1\n1"
+    expect repair("ana", "h quechua", [(2, "IiJj"), (0, "AaBbCcDd")]) == "OK 1 1\n0"
+    expect repair("ana", "h quechua", [(1, "EeFfGgHh")]) == "OK 1 0"
+
+    // A seal inside what was already silent changes no bytes.
+    silenced = [(0, "KkLlMmNn"), (1, "........"), (2, "SsTt")]
+    expect send("rosa", "SEAL h q quechua 0 1 spanish 5 6") == "OK 2"
+    expect repair("ana", "h spanish", silenced) == "OK 2 0"
+
+    // Nor does someone else's clearance, or an order that goes back to what it was.
+    expect send("rosa", "CLEAR h p beto") == "OK 3"
+    expect repair("ana", "h spanish", silenced) == "OK 3 0"
+    expect repair("beto", "h spanish", silenced) == "OK 3 1\n1"
+    for name in ["p", "q"] { expect send("rosa", "UNSEAL h {name}").starts_with("OK") }
+    expect repair("ana", "h spanish", original) == "OK 5 0"
+  })
+}
+
+test "sealing samples that were already zero changes no piece" {
+  with_server(() => {
+    upload_hearing()
+    expect put("rosa", "h quechua 0", "Aa\0\0\0\0Dd") == "OK 0"
+    expect send("rosa", "PUBLISH h") == "OK published"
+    expect send("rosa", "SEAL h p quechua 1 3 spanish 4 5") == "OK 1"
+    expect repair("ana", "h quechua", [(0, "Aa....Dd")]) == "OK 1 0"
+  })
+}
+
+test "a right guess at sealed words gets the same answer as a wrong one" {
+  with_server(() => {
+    publish_hearing()
+    expect send("rosa", "SEAL h p quechua 1 2 spanish 4 5") == "OK 1"
+    for guess in ["AaBbCcDd", "AaXxCcDd"] {
+      expect repair("ana", "h quechua", [(0, guess)]) == "OK 1 1\n0"
+    }
+  })
+}
+
+test "REPAIR finds a piece that was cut short, and rejects what doesn't exist" {
+  with_server(() => {
+    upload_hearing()
+    expect repair("ana", "h quechua", [(0, "AaBbCcDd")]) == "ERR missing"
+    expect send("rosa", "PUBLISH h") == "OK published"
+    expect repair("ana", "h quechua", [(0, "AaBbCcDd"), (1, "EeF")]) == "OK 0 1\n1"
+    expect repair("ana", "h quechua", [(0, "AaBbCcDd"), (3, "")]) == "ERR range"
+    expect repair("ana", "h aymara", []) == "ERR range"
+    expect repair("ana", "h quechua", []) == "OK 0 0"
+  })
+}
+
 // ## Signing in
 
 test "nothing is run without a valid token" {
@@ -387,6 +454,8 @@ test "a malformed line closes the connection, and the lines after it aren't run"
     "SEAL h p quechua 1 3",
     "SEAL h p quechua 3 3 spanish 4 5",
     "SEAL h p quechua 1 3 spanish 5 4",
+    "REPAIR h quechua 3601",
+    "REPAIR h quechua 1",
     "INFO {"h".repeat(129)}",
     "INFO {"h".repeat(5_000)}",
   )

@@ -1,5 +1,5 @@
 // A piece of a track as it was recorded. Its samples and its digest are private to this module, so
-// the only audio that other code can send is what `Piece.heard_by` returns.
+// other code can only send what the two `heard_by` methods return.
 import sha256
 import server/store
 import ./layout { bytes_per_sample, Span }
@@ -53,6 +53,32 @@ pub fn Piece.heard_by(self, person: Str, order: Order, span: Span) -> List<u8> {
   }
 
   heard
+}
+
+// Returns the digest of what a person would be sent, unless some of it is silenced for them. The
+// recorded digest isn't given out then, since it could be used to test guesses at the sealed words.
+pub fn Fingerprint.heard_by(self, person: Str, order: Order, span: Span) -> Digest? {
+  claim (result is none)
+    == any sample in span.start..span.end { order.withholds(person, span.track, sample) }
+  claim if result is some(digest) { digest == @digest }
+
+  if order.silences(person, span).is_empty() { @digest } else { none }
+}
+
+// Using a fingerprint gives the same answer as building the piece and hashing it.
+pub proof fn fingerprint_is_exact(
+  piece: Piece,
+  fingerprint: Fingerprint,
+  person: Str,
+  order: Order,
+  span: Span,
+) {
+  require piece.bytes.size == bytes_per_sample * span.length()
+  require fingerprint.digest == sha256.sha256(piece.bytes)
+
+  claim if fingerprint.heard_by(person, order, span) is some(digest) {
+    digest == sha256.sha256(piece.heard_by(person, order, span))
+  }
 }
 
 // **No leak.** Whatever was said in the stretches that are withheld from someone, they're sent the

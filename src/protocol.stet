@@ -1,6 +1,7 @@
 // Reads and parses requests. README.md lists the commands.
 import codec
 import server/listener
+import ./delivery { Held }
 import ./layout { Layout, Length, max_piece_size, Position, Rate, Span, Tracks }
 import ./names { Name }
 import ./orders { Amendment, Passage }
@@ -8,6 +9,7 @@ import ./pieces { Digest }
 import ./rejection { Rejection }
 
 const max_line_size = 4_096
+const max_held_pieces = 3_600  // An hour of one track.
 
 pub type Request =
   | create(recording: Name, layout: Layout)
@@ -18,6 +20,7 @@ pub type Request =
   | order(recording: Name)
   | info(recording: Name)
   | get(recording: Name, track: Name, index: Int)
+  | repair(recording: Name, track: Name, held: List<Held>)
 
 // Returns the token in a connection's first line.
 pub fn read_sign_in(edit connection: listener.Connection) -> Text? {
@@ -52,6 +55,11 @@ pub fn read_request(edit connection: listener.Connection) -> Request {
     ["INFO", recording] => :info(parse_name(recording))
     ["GET", recording, track, index] =>
       :get(parse_name(recording), parse_name(track), parse_number(index))
+    ["REPAIR", recording, track, count] => :repair(
+      parse_name(recording),
+      parse_name(track),
+      read_held(edit connection, parse_number(count)),
+    )
     else => fail Rejection.bad
   }
 }
@@ -59,6 +67,18 @@ pub fn read_request(edit connection: listener.Connection) -> Request {
 fn read_samples(edit connection: listener.Connection, size: Int) -> List<u8> {
   if size > max_piece_size { fail Rejection.bad }
   connection.read_exact(size)
+}
+
+fn read_held(edit connection: listener.Connection, count: Int) -> List<Held> {
+  if count > max_held_pieces { fail Rejection.bad }
+  var held = List<Held>()
+  for _ in 0..count {
+    line = connection.read_line(max_line_size)
+    [index, digest] = split_words(line) else fail Rejection.bad
+    held.push(Held { index: parse_number(index), digest: parse_digest(digest) })
+  }
+
+  held
 }
 
 fn split_words(line: [u8]) -> List<Str> { (line.utf8() else fail Rejection.bad).split(' ').list() }

@@ -119,3 +119,7 @@ pub fn State.upload(edit self, name: Name, track: Name, index: Int, bytes: [u8],
 pub fn State.piece(self, name: Name, track: Name, index: Int) -> Piece {
   @pieces.get((name, track, index)) else panic("a published recording has all of its pieces")
 }
+
+pub fn State.fingerprint(self, name: Name, track: Name, index: Int) -> Fingerprint {
+  @fingerprints.get((name, track, index)) else panic("every piece has a fingerprint")
+}
