@@ -33,7 +33,7 @@ pub fn has_token(person: Str) -> Bool { config.LiveTokens.tokens().has(person) }
 
 pub fn Caller.may_make(self, request: Request) -> Bool {
   match request {
-    :info(..) | :get(..) | :repair(..) => true
+    :list(..) | :info(..) | :get(..) | :repair(..) => true
     :create(..) | :put(..) | :uploaded(..) | :publish(..) | :amend(..) | :order(..) =>
       @role is :clerk
   }

@@ -12,6 +12,8 @@ import ./protocol { Request }
 import ./rejection { Rejection }
 import ./state { database }
 
+const recordings_per_page = 100
+
 // Returns the whole reply.
 pub fn run(caller: Caller, request: Request) -> List<u8> {
   if not caller.may_make(request) { fail Rejection.denied }
@@ -34,6 +36,7 @@ pub fn run(caller: Caller, request: Request) -> List<u8> {
     }
     :amend(name, amendment) => amend(caller, name, amendment)
     :order(name) => show_order(name)
+    :list(after) => list(caller, after)
     :info(name) => info(caller, name)
     :get(name, track, index) => {
       (version, bytes) = delivery.fetch(caller, name, track, index)
@@ -75,6 +78,16 @@ fn show_order(name: Name) -> List<u8> {
 }
 
 fn span_text(span: Span) -> Text { "{span.track} {span.start} {span.end}" }
+
+fn list(caller: Caller, after: Name?) -> List<u8> {
+  var names = List<Text>()
+  for row in database.state().recordings.all().after(after else "") {
+    if caller.may_see(row.value()) { names.push(row.key()) }
+    if names.size == recordings_per_page { break }
+  }
+
+  listing("{names.size}", names)
+}
 
 fn info(caller: Caller, name: Name) -> List<u8> {
   recording = database.state().recording(name)

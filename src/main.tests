@@ -122,6 +122,18 @@ test "CREATE can be repeated, but can't replace a recording" {
   })
 }
 
+test "recordings are listed by name, 100 at a time, and drafts only to clerks" {
+  with_server(() => {
+    publish_hearing()
+    for name in 100..200 { expect send("rosa", "CREATE {name} 4 10 quechua") == "OK 3" }
+    page = send("rosa", "LIST")
+    expect page.starts_with("OK 100\n100\n101\n") and page.ends_with("\n199")
+    expect send("rosa", "LIST 198") == "OK 2\n199\nh"
+    expect send("ana", "LIST") == "OK 1\nh"
+    expect send("ana", "LIST h") == "OK 0"
+  })
+}
+
 // ## Uploading
 
 test "an upload resumes after a power failure, and can't be published until it's whole" {

@@ -18,6 +18,7 @@ pub type Request =
   | publish(recording: Name)
   | amend(recording: Name, amendment: Amendment)
   | order(recording: Name)
+  | list(after: Name?)
   | info(recording: Name)
   | get(recording: Name, track: Name, index: Int)
   | repair(recording: Name, track: Name, held: List<Held>)
@@ -52,6 +53,8 @@ pub fn read_request(edit connection: listener.Connection) -> Request {
     ["REVOKE", recording, name, person] =>
       :amend(parse_name(recording), :revoke(parse_name(name), parse_name(person)))
     ["ORDER", recording] => :order(parse_name(recording))
+    ["LIST"] => :list(none)
+    ["LIST", after] => :list(parse_name(after))
     ["INFO", recording] => :info(parse_name(recording))
     ["GET", recording, track, index] =>
       :get(parse_name(recording), parse_name(track), parse_number(index))

@@ -20,7 +20,7 @@ pub data Recording {
 type PieceKey = (Name, Name, Int)  // The recording, the track and the piece's index.
 
 pub type State {
-  recordings: store.Table<Name, Recording> = store.Table(max_rows: max_recordings),
+  pub readonly recordings: store.Table<Name, Recording> = store.Table(max_rows: max_recordings),
   pieces: store.Table<PieceKey, Piece, store.OnDisk> = store.Table(),
   fingerprints: store.Table<PieceKey, Fingerprint, store.OnDisk> = store.Table(),
 }
