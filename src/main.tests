@@ -1,10 +1,11 @@
 // These tests run the real main on a simulated network, disk and clock.
 import codec
 import sha256
+import sim
 import tasks
 import server/scenarios {
-  checkpoint, close, power_loss, send_sigterm, start, wait, write_bytes, write_bytes_until,
-  write_file,
+  checkpoint, close, power_loss, send_sigterm, set_disk_fault, start, wait, write_bytes,
+  write_bytes_until, write_file,
 }
 
 with scenarios
@@ -487,5 +488,120 @@ test "a shutdown doesn't wait for an idle client" {
     send_sigterm()
     expect since.exit_codes() == [0]
     expect checkpoint().at - since.at < 1000
+  })
+}
+
+// ## Failures
+
+// `simulate` runs each of these many times, with a crash, a power loss, a full disk or a failed
+// sync at each write in turn.
+test "whatever fails, both halves of a passage are sealed or neither, and a confirmed seal is kept" {
+  with_server(() => {
+    publish_hearing()
+    reply = simulate(() => send("rosa", "SEAL h p quechua 8 9 spanish 9 10"))
+
+    reconnect()
+    heard = (get("ana", "h quechua 2"), get("ana", "h spanish 2"))
+    expect heard == ("..Jj", "Ss..") or (heard == ("IiJj", "SsTt") and reply != "OK 1")
+  })
+}
+
+test "whatever fails, a piece and its fingerprint change together, and a confirmed piece is kept" {
+  with_server(() => {
+    upload_hearing()
+    reply = simulate(() => put("rosa", "h quechua 2", "XxYy"))
+
+    reconnect()
+    expect send("rosa", "PUBLISH h") == "OK published"
+    heard = get("ana", "h quechua 2")
+    expect heard == "XxYy" or (heard == "IiJj" and reply != "OK 2")
+    expect repair("ana", "h quechua", [(2, heard)]) == "OK 0 0"
+  })
+}
+
+test "a seal that can't be saved isn't confirmed, and can be sent again" {
+  with_server(() => {
+    publish_hearing()
+    set_disk_fault(:full)
+    expect send("rosa", "SEAL h p quechua 8 9 spanish 9 10") == "ERR down"
+    expect get("ana", "h quechua 2") == "IiJj"
+
+    set_disk_fault(:ok)
+    reconnect()
+    expect send("rosa", "SEAL h p quechua 8 9 spanish 9 10") == "OK 1"
+    expect get("ana", "h quechua 2") == "..Jj"
+  })
+}
+
+// ## Against a model
+
+// The model is written from SPEC.md, and calls nothing of the server's. It looks at one sample at a
+// time.
+type ModelSeal { samples: Set<(Text, Int)>, cleared: Set<Text> = Set() }
+
+fn model_piece(seals: Map<Int, ModelSeal>, person: Str, track: Str, index: Int) -> Text {
+  recorded = if track == "quechua" { quechua[index] } else { spanish[index] }
+  var piece = ""
+  for offset in 0..recorded.size / 2 {
+    sample = (Text(track), 4 * index + offset)
+    is_sealed = seals.any((_, seal) => seal.samples.has(sample) and not seal.cleared.has(person))
+    piece.add(if is_sealed { ".." } else { recorded[2 * offset..2 * offset + 2] })
+  }
+
+  piece
+}
+
+fn seal_at_random(edit seals: Map<Int, ModelSeal>, name: Int) {
+  (spoken, interpreted) = sim.one_of([("quechua", "spanish"), ("spanish", "quechua")])
+  start = Sim.below(10)
+  later = start + Sim.below(10 - start)
+  var line = "SEAL h {name}", samples = Set<(Text, Int)>()
+  for (track, from) in [(spoken, start), (interpreted, later)] {
+    to = from + 1 + Sim.below(10 - from)
+    line.add(" {track} {from} {to}")
+    for sample in from..to { samples.add((track, sample)) }
+  }
+
+  expect send("rosa", line).starts_with("OK ")
+  seals[name] = ModelSeal { samples }
+}
+
+fn amend_at_random(edit seals: Map<Int, ModelSeal>) {
+  name = Sim.below(3)
+  if not seals.has(name) { return seal_at_random(edit seals, name) }
+  if Sim.below(3) == 0 {
+    expect send("rosa", "UNSEAL h {name}").starts_with("OK ")
+    seals.swap_remove(name)
+    return
+  }
+
+  person = sim.one_of(["ana", "beto"])
+  edit cleared = (seals.get(name) else panic("it's sealed")).cleared
+  command = if cleared.has(person) { "REVOKE" } else { "CLEAR" }
+  expect send("rosa", "{command} h {name} {person}").starts_with("OK ")
+  if cleared.has(person) { cleared.swap_remove(person) } else { cleared.add(person) }
+}
+
+test "pieces that were fetched under any mix of orders are silenced and repaired as the model says" {
+  set_time_limit(120s)
+  with_server(() => {
+    publish_hearing()
+    simulate(only: [], () => {
+      var seals = Map<Int, ModelSeal>(), downloads = Map<(Text, Text), Map<Int, Text>>()
+      for version in 1..=30 {
+        amend_at_random(edit seals)
+
+        (person, track) = (sim.one_of(["ana", "beto"]), sim.one_of(["quechua", "spanish"]))
+        edit held = downloads.get_or_insert((person, track), Map())
+        changed =
+          held.keys().filter(index => held[index] != model_piece(seals, person, track, index))
+        expect repair(person, "h {track}", held.map((index, piece) => (index, piece[..])))
+          == "OK {version} {changed.size}{changed.map(index => "\n{index}").join("")}"
+
+        index = Sim.below(3)
+        held[index] = get(person, "h {track} {index}")
+        expect held[index] == model_piece(seals, person, track, index)
+      }
+    })
   })
 }
