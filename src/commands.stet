@@ -2,6 +2,7 @@
 import codec
 import sha256
 import server/rules
+import server/saved_state
 import server/store
 import ./access { Caller }
 import ./delivery
@@ -16,6 +17,9 @@ const recordings_per_page = 100
 
 // Returns the whole reply.
 pub fn run(caller: Caller, request: Request) -> List<u8> {
+  // Nobody but a clerk changes anything that's stored.
+  claim if caller.role is not :clerk { saved_state.Database.change never called }
+
   if not caller.may_make(request) { fail Rejection.denied }
   match request {
     :create(name, layout) => {

@@ -28,13 +28,15 @@ spec fn is_in(span: Span, track: Str, sample: Int) -> Bool {
   span.track == track and span.start <= sample < span.end
 }
 
+spec fn Passage.covers(self, track: Str, sample: Int) -> Bool {
+  is_in(@original, track, sample) or is_in(@interpretation, track, sample)
+}
+
 // What an order means: whether this person mustn't hear this sample. Where seals overlap, they have
 // to be cleared for every one.
 pub spec fn Order.withholds(self, person: Str, track: Str, sample: Int) -> Bool {
   any _, seal in @seals {
-    not seal.cleared.has(person)
-      and (is_in(seal.passage.original, track, sample)
-        or is_in(seal.passage.interpretation, track, sample))
+    seal.passage.covers(track, sample) and not seal.cleared.has(person)
   }
 }
 
@@ -62,6 +64,14 @@ pub fn Order.amend(edit self, layout: Layout, amendment: Amendment) {
   claim every person: Text, track: Text, sample: Int {
     if (old self).withholds(person, track, sample) and not @withholds(person, track, sample) {
       amendment is :unseal(_) or (amendment is :clear(_, cleared) and cleared == person)
+    }
+  }
+
+  // Once a seal is accepted, both stretches are withheld from everyone who isn't cleared for it.
+  claim if succeeds and amendment is :seal(name, passage) {
+    every person: Text, track: Text, sample: Int {
+      was_cleared = (old @seals).get(name) is some(earlier) and earlier.cleared.has(person)
+      if passage.covers(track, sample) and not was_cleared { @withholds(person, track, sample) }
     }
   }
 

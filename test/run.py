@@ -1,0 +1,131 @@
+#!/usr/bin/env python3
+"""Runs the built server at its limits, with real sockets, many callers at once and a kill.
+
+The test runner sets PROGRAM and PORT, and starts this in an empty folder.
+"""
+import os
+import random
+import socket
+import subprocess
+from concurrent.futures import ThreadPoolExecutor
+from hashlib import sha256
+
+PORT = int(os.environ["PORT"])
+ROLES = {"rosa": 2, "ana": 1, "beto": 1}
+
+
+def start_server():
+    command = [os.environ["PROGRAM"], "--listen", f"127.0.0.1:{PORT}", "--tokens", "tokens"]
+    with open("server.log", "a") as log:
+        server = subprocess.Popen(command, stdout=subprocess.PIPE, stderr=log)
+    assert server.stdout.readline().startswith(b"listening"), open("server.log").read()
+    return server
+
+
+class Client:
+    def __init__(self, person):
+        self.socket = socket.create_connection(("127.0.0.1", PORT), timeout=120)
+        self.replies = self.socket.makefile("rb")
+        self.ask(f"AUTH {person}-0123456789abcdef")
+
+    def ask(self, line, body=b""):
+        """Returns the words after OK."""
+        self.socket.sendall(f"{line}\n".encode() + body)
+        reply = self.replies.readline().decode().split()
+        assert reply[:1] == ["OK"], f"{line} gave {reply}"
+        return reply[1:]
+
+    def upload(self, recording, rate, tracks):
+        length = len(next(iter(tracks.values()))) // 2
+        self.ask(f"CREATE {recording} {rate} {length} {' '.join(tracks)}")
+        for track, samples in tracks.items():
+            for index, piece in enumerate(cut(samples, rate)):
+                digest = sha256(piece).hexdigest()
+                self.ask(f"PUT {recording} {track} {index} {len(piece)} {digest}", piece)
+        self.ask(f"PUBLISH {recording}")
+
+    def get(self, recording, track, index):
+        _, size, digest = self.ask(f"GET {recording} {track} {index}")
+        piece = self.replies.read(int(size))
+        assert sha256(piece).hexdigest() == digest
+        return piece
+
+    def stale(self, recording, track, held):
+        body = "".join(f"{index} {sha256(piece).hexdigest()}\n" for index, piece in enumerate(held))
+        _, count = self.ask(f"REPAIR {recording} {track} {len(held)}", body.encode())
+        return [int(self.replies.readline()) for _ in range(int(count))]
+
+
+def cut(samples, rate):
+    return [bytes(samples[at : at + 2 * rate]) for at in range(0, len(samples), 2 * rate)]
+
+
+def silence(samples, start, end):
+    samples[2 * start : 2 * end] = bytes(2 * (end - start))
+
+
+def check_largest_pieces_with_many_callers(rng):
+    rate = 192_000
+    tracks = {f"t{number}": bytearray(rng.randbytes(2 * (2 * rate + 1))) for number in range(16)}
+    clerk = Client("rosa")
+    clerk.upload("wide", rate, tracks)
+    clerk.ask(f"SEAL wide p t0 5 {rate + 5} t15 {rate} {2 * rate + 1}")
+    silence(tracks["t0"], 5, rate + 5)
+    silence(tracks["t15"], rate, 2 * rate + 1)
+
+    def download(track):
+        client = Client("ana")
+        assert b"".join(client.get("wide", track, index) for index in range(3)) == tracks[track]
+
+    with ThreadPoolExecutor(64) as pool:
+        list(pool.map(download, list(tracks) * 4))
+
+
+def seal_an_hour(rng):
+    """Fills an order, and returns the Spanish track's pieces as they're heard before and after."""
+    rate = 2_000
+    length = 3_600 * rate
+    spanish = bytearray(rng.randbytes(2 * length))
+    before = cut(spanish, rate)
+    clerk = Client("rosa")
+    clerk.upload("long", rate, {"quechua": rng.randbytes(2 * length), "spanish": spanish})
+    for number in range(2_000):
+        start = rng.randrange(length - 2 * rate)
+        later, end = start + rate // 2, start + rate
+        clerk.ask(f"SEAL long p{number} quechua {start} {later} spanish {later} {end}")
+        silence(spanish, later, end)
+    return before, cut(spanish, rate)
+
+
+def check_repair(held, expected):
+    client = Client("beto")
+    stale = client.stale("long", "spanish", held)
+    assert stale == [index for index in range(len(held)) if held[index] != expected[index]]
+    assert 0 < len(stale) < len(held)
+    for index in stale:
+        held[index] = client.get("long", "spanish", index)
+    assert held == expected
+    assert client.stale("long", "spanish", held) == []
+
+
+def main():
+    with open("tokens", "w") as tokens:
+        tokens.writelines(f"{name} {role} {name}-0123456789abcdef\n" for name, role in ROLES.items())
+    rng = random.Random(1)
+    server = start_server()
+    try:
+        check_largest_pieces_with_many_callers(rng)
+        before, after = seal_an_hour(rng)
+
+        server.kill()
+        server.wait()
+        server = start_server()
+        check_repair(before, after)
+
+        server.terminate()
+        assert server.wait(timeout=30) == 0
+    finally:
+        server.kill()
+
+
+main()
