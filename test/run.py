@@ -7,11 +7,18 @@ import os
 import random
 import socket
 import subprocess
+import time
 from concurrent.futures import ThreadPoolExecutor
 from hashlib import sha256
 
 PORT = int(os.environ["PORT"])
 ROLES = {"rosa": 2, "ana": 1, "beto": 1}
+
+
+def write_tokens(people):
+    with open("tokens.new", "w") as tokens:
+        tokens.writelines(f"{name} {ROLES[name]} {name}-0123456789abcdef\n" for name in people)
+    os.replace("tokens.new", "tokens")
 
 
 def start_server():
@@ -108,9 +115,19 @@ def check_repair(held, expected):
     assert client.stale("long", "spanish", held) == []
 
 
+def check_withdrawn_token():
+    client = Client("ana")
+    write_tokens(["rosa", "beto"])
+    for _ in range(300):
+        client.socket.sendall(b"INFO long\n")
+        if client.replies.readline() == b"ERR token\n":
+            return
+        time.sleep(0.1)
+    raise AssertionError("a withdrawn token still works")
+
+
 def main():
-    with open("tokens", "w") as tokens:
-        tokens.writelines(f"{name} {role} {name}-0123456789abcdef\n" for name, role in ROLES.items())
+    write_tokens(ROLES)
     rng = random.Random(1)
     server = start_server()
     try:
@@ -121,6 +138,7 @@ def main():
         server.wait()
         server = start_server()
         check_repair(before, after)
+        check_withdrawn_token()
 
         server.terminate()
         assert server.wait(timeout=30) == 0
