@@ -13,3 +13,17 @@
 4. Only a clerk can add a recording or change its sealing order, and a change to one passage leaves the others as they were.
 5. A seal or a piece that the server confirmed is still there after a crash.
 6. Nobody hears a recording before a clerk publishes it, and after that its audio never changes.
+
+## Other rules
+- A seal applies to every piece that's built after it's confirmed, even for a request that was already queued. A piece that was already on its way is finished, and REPAIR lists it. The server can't make anyone delete a copy.
+- An interpretation has to be on another track, and can't begin before its passage does. It may overlap it, or come any time later.
+- Where seals overlap, a person has to be cleared for all of them to hear the overlap.
+- A seal can't be moved. Seal the new stretches under another name, and then lift the old one. Lifting a seal forgets who was cleared for it.
+- An amendment that changes nothing keeps the version.
+- Only someone in the tokens file can be cleared. A clearance belongs to the name, so don't give a name to a second person.
+- A name that's listed as both an interpreter and a clerk is an interpreter.
+- Names are compared byte for byte, so case and accents matter.
+- A draft is `missing` to an interpreter, and to anyone's GET or REPAIR.
+- A track is uploaded in order, and a draft's pieces can be replaced. A recording can't be deleted, even as a draft.
+- REPAIR also lists a piece that was damaged or cut short on the caller's side.
+- A connection is closed after five idle minutes, or a minute's silence partway through a request.
