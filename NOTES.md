@@ -3,6 +3,7 @@
 ## Open questions
 - **Who is cleared?** SPEC.md doesn't say. A clerk clears one person for one passage, and nobody else hears it. That includes clerks, until they're cleared themselves.
 - **Who may fetch a recording at all?** Here it's anyone who has signed in. There's no list of people for each hearing.
+- **Should a role other than 1 or 2 be refused?** Here it signs in as an interpreter, so setting someone's role to 0 doesn't shut them out. Remove their line for that.
 - **Can a passage be sealed without its interpretation?** Here it can't: one command names both, so there's no moment at which only one is sealed. For words that were never interpreted, link a single sample of the other track.
 - **Does a seal cover other microphones?** It covers just the two stretches that the clerk names. If the words can be heard on another track too, that takes another seal.
 
@@ -21,7 +22,7 @@
 - A seal can't be moved. Seal the new stretches under another name, and then lift the old one. Lifting a seal forgets who was cleared for it.
 - An amendment that changes nothing keeps the version.
 - Only someone in the tokens file can be cleared. A clearance belongs to the name, so don't give a name to a second person.
-- A name that's listed as both an interpreter and a clerk is an interpreter.
+- A name that's listed with both the roles 1 and 2 is an interpreter. If it's listed with 2 and some other number, only the token on the line with 2 is a clerk's.
 - Names are compared byte for byte, so case and accents matter.
 - A draft is `missing` to an interpreter, and to anyone's GET or REPAIR.
 - A track is uploaded in order, and a draft's pieces can be replaced. A recording can't be deleted, even as a draft.

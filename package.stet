@@ -5,3 +5,4 @@ limits src/main.stet
   may listen on $--listen
   may read $BACKUP_SENT, $--tokens
   may edit $--data, data
+  only src/access may use credentials.any_from_text

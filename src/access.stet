@@ -1,11 +1,13 @@
 // Who a caller is, and which requests they may make.
 import net
+import server/auth
 import server/auth_throttle
 import server/config
+import server/credentials
 import ./protocol { Request }
 import ./state { Recording }
 
-// The roles as they're written in the tokens file.
+// The roles as they're written in the tokens file. Any other number is an interpreter too.
 const interpreter_role = 1
 const clerk_role = 2
 
@@ -16,17 +18,25 @@ pub type Caller { pub readonly name: Text, pub readonly role: Role }
 
 // Ask again for each request, since a token can be withdrawn while its connection is open.
 pub fn identify(socket: net.Conn, token: Str) -> Caller? {
+  // A clerk's own token has the role 2, and their name isn't also listed with the role 1.
+  claim if result is some(caller) and caller.role is :clerk {
+    last listed_role(token) returned some(2)
+      and last config.Tokens.names_with(_, 1) returned interpreters
+      and not interpreters.has(caller.name)
+  }
+
   tokens = config.LiveTokens.tokens()
   :valid(name) = auth_throttle.verify_token_text(socket, token, tokens.value) else return none
-  Caller { name, role: role_of(name, tokens.value) }
+  is_clerk = listed_role(token, tokens.value) == some(clerk_role)
+    and not tokens.names_with(interpreter_role).has(name)
+  Caller { name, role: if is_clerk { :clerk } else { :interpreter } }
 }
 
-// A token only proves a name. So a name that's listed in both roles gets the lesser one, or its
-// interpreter's token would have a clerk's powers.
-fn role_of(name: Str, tokens: config.Tokens) -> Role {
-  is_clerk =
-    tokens.names_with(clerk_role).has(name) and not tokens.names_with(interpreter_role).has(name)
-  if is_clerk { :clerk } else { :interpreter }
+// Returns the role on this token's own line, since a name may have tokens in several roles. This
+// doesn't slow down guesses, so only pass it a token that `auth_throttle` has accepted.
+fn listed_role(token: Str, tokens: config.Tokens) -> Int? {
+  :known(owner) = auth.by_token(credentials.any_from_text(token), tokens) else return none
+  owner.role
 }
 
 pub fn has_token(person: Str) -> Bool { config.LiveTokens.tokens().has(person) }

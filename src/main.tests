@@ -425,11 +425,43 @@ test "an interpreter can't make a clerk's requests" {
   })
 }
 
+test "only the role 2 makes a clerk, and any other signs in as an interpreter" {
+  role = each(0, 1, 2, 3, 4, 1 << 30)
+  with_server(() => {
+    write_file("tokens", tokens_file(roles + [("ciro", role)]))
+    wait(3s)
+    expect send("ciro", "AUTH {token_of("ciro")}")
+      == if role == 2 { "OK ciro clerk" } else { "OK ciro interpreter" }
+    expect send("ciro", "CREATE h 4 10 quechua") == if role == 2 { "OK 3" } else { "ERR denied" }
+  })
+}
+
+test "a clerk's name may be any word" {
+  name = each("Ñusta", "r.quispe@poder-judicial", "sala:3/a", "x".repeat(128))
+  with_server(() => {
+    write_file("tokens", "{name} 2 {token_of("new")}\n")
+    wait(3s)
+    expect send("new", "AUTH {token_of("new")}") == "OK {name} clerk"
+  })
+}
+
 test "a name that's listed in both roles is an interpreter" {
   with_server(() => {
     write_file("tokens", tokens_file(roles) + "ana 2 another-0123456789abcdef\n")
     wait(3s)
     expect send("ana", "CREATE h 4 10 quechua") == "ERR denied"
+    expect send("second", "AUTH another-0123456789abcdef") == "OK ana interpreter"
+  })
+}
+
+test "a token in another role doesn't get a clerk's powers from its owner's name" {
+  role = each(0, 3)
+  with_server(() => {
+    write_file("tokens", tokens_file(roles) + "rosa {role} another-0123456789abcdef\n")
+    wait(3s)
+    expect send("second", "AUTH another-0123456789abcdef") == "OK rosa interpreter"
+    expect send("second", "CREATE h 4 10 quechua") == "ERR denied"
+    expect send("rosa", "CREATE h 4 10 quechua") == "OK 3"
   })
 }
 
