@@ -4,6 +4,7 @@
 - **Who is cleared?** SPEC.md doesn't say. A clerk clears one person for one passage, and nobody else hears it. That includes clerks, until they're cleared themselves.
 - **Who may fetch a recording at all?** Here it's anyone who has signed in. There's no list of people for each hearing.
 - **Should a role other than 1 or 2 be refused?** Here it signs in as an interpreter, so setting someone's role to 0 doesn't shut them out. Remove their line for that.
+- **Should a broken tokens file shut everyone out?** Here the last good one stays in force, so a typo doesn't stop the court's work. But a token that was withdrawn in the same edit still works until the file is mended, and only the log says so.
 - **Can a passage be sealed without its interpretation?** Here it can't: one command names both, so there's no moment at which only one is sealed. For words that were never interpreted, link a single sample of the other track.
 - **Does a seal cover other microphones?** It covers just the two stretches that the clerk names. If the words can be heard on another track too, that takes another seal.
 

@@ -4,8 +4,8 @@ import sha256
 import sim
 import tasks
 import server/scenarios {
-  checkpoint, close, power_loss, send_sigterm, set_disk_fault, start, wait, write_bytes,
-  write_bytes_until, write_file,
+  checkpoint, close, power_loss, reload_config, remove_file, send_sigterm, set_disk_fault, start,
+  wait, write_bytes, write_bytes_until, write_file,
 }
 
 with scenarios
@@ -475,6 +475,36 @@ test "a change to the tokens file reaches connections that are already open" {
     reply = write_bytes("ana", "INFO h\n", 10s)
     expect reply.bytes() == "ERR token\n"
     expect reply.is_closed()
+  })
+}
+
+test "a tokens file that can't be used is logged, and the last good one stays until it's mended" {
+  without_ana = tokens_file([("rosa", 2), ("beto", 1)])
+  contents: Text? = each(none, "", "# Nobody.\n", without_ana + "ciro clerk {token_of("ciro")}\n")
+  with_server(() => {
+    wait(3s)
+    since = checkpoint()
+    if contents is some(text) { write_file("tokens", text) } else { remove_file("tokens") }
+    wait(3s)
+    expect send("ana", "LIST") == "OK 0"
+    expect since.was_logged("reload: failed")
+
+    write_file("tokens", without_ana)
+    wait(3s)
+    expect send("ana", "LIST") == "ERR token"
+    expect send("beto", "LIST") == "OK 0"
+  })
+}
+
+test "SIGHUP withdraws every token if the file has only a comment, but not if it's empty" {
+  with_server(() => {
+    reload_config([("tokens", "")])
+    wait(3s)
+    expect send("rosa", "LIST") == "OK 0"
+
+    reload_config([("tokens", "# Nobody.\n")])
+    wait(3s)
+    for (person, _) in roles { expect send(person, "LIST") == "ERR token" }
   })
 }
 
