@@ -44,8 +44,7 @@ pub fn has_token(person: Str) -> Bool { config.LiveTokens.tokens().has(person) }
 pub fn Caller.may_make(self, request: Request) -> Bool {
   match request {
     :list(..) | :info(..) | :get(..) | :repair(..) => true
-    :create(..) | :put(..) | :uploaded(..) | :publish(..) | :amend(..) | :order(..) =>
-      @role is :clerk
+    :write(..) | :uploaded(..) | :order(..) => @role is :clerk
   }
 }
 

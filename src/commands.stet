@@ -8,10 +8,9 @@ import ./access { Caller }
 import ./delivery
 import ./layout { Span }
 import ./names { Name }
-import ./orders { Amendment }
 import ./protocol { Request }
 import ./rejection { Rejection }
-import ./state { database }
+import ./state { database, Write }
 
 const recordings_per_page = 100
 
@@ -20,25 +19,14 @@ pub fn run(caller: Caller, request: Request) -> List<u8> {
   // Nobody but a clerk changes anything that's stored.
   claim if caller.role is not :clerk { saved_state.Database.change never called }
 
+  // What's saved is what was asked for, and it's confirmed only once it has been saved.
+  claim before save(name, write) { request == :write(name, write) }
+  claim if succeeds and request is :write(..) { save returned _ }
+
   if not caller.may_make(request) { fail Rejection.denied }
   match request {
-    :create(name, layout) => {
-      database.change(rules.no_caller(), (state, _) => state.create(name, layout))
-      ok("{layout.piece_count()}")
-    }
-    :put(name, track, index, digest, bytes) => {
-      database.change(
-        rules.no_caller(),
-        (state, _) => state.upload(name, track, index, bytes, digest),
-      )
-      ok("{index}")
-    }
+    :write(name, write) => carry_out(caller, name, write)
     :uploaded(name) => uploaded(name)
-    :publish(name) => {
-      database.change(rules.no_caller(), (state, _) => state.publish(name))
-      ok("published")
-    }
-    :amend(name, amendment) => amend(caller, name, amendment)
     :order(name) => show_order(name)
     :list(after) => list(caller, after)
     :info(name) => info(caller, name)
@@ -53,21 +41,32 @@ pub fn run(caller: Caller, request: Request) -> List<u8> {
   }
 }
 
+fn carry_out(caller: Caller, name: Name, write: Write) -> List<u8> {
+  // A misspelled name would clear whoever is later given it.
+  if write is :amend(:clear(_, person)) and not access.has_token(person) { fail Rejection.person }
+
+  version = save(name, write)
+  match write {
+    :create(layout) => ok("{layout.piece_count()}")
+    :put(_, index, _, _) => ok("{index}")
+    :publish => ok("published")
+    :amend(_) => {
+      Log.line("{caller.name} amended the order of {name}, which is now at version {version}")
+      ok("{version}")
+    }
+  }
+}
+
+fn save(name: Name, write: Write) -> Int {
+  database.change(rules.no_caller(), (state, _) => state.apply(name, write))
+}
+
 fn uploaded(name: Name) -> List<u8> {
   counts = store.read_state(database.state(), state => {
     state.recording(name).layout.tracks.map(track => "{state.uploaded_count(name, track)}")
   })
 
   ok(counts.join(" "))
-}
-
-fn amend(caller: Caller, name: Name, amendment: Amendment) -> List<u8> {
-  // A misspelled name would clear whoever is later given it.
-  if amendment is :clear(_, person) and not access.has_token(person) { fail Rejection.person }
-
-  version = database.change(rules.no_caller(), (state, _) => state.amend(name, amendment))
-  Log.line("{caller.name} amended the order of {name}, which is now at version {version}")
-  ok("{version}")
 }
 
 fn show_order(name: Name) -> List<u8> {

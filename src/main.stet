@@ -12,6 +12,16 @@ import server/saved_state
 import server/saved_state_disk
 import ./state { database }
 import ./talk
+import ./commands
+
+// Every change to the store goes through `commands.save`. The other three only read and maintain
+// it.
+claim never uses saved_state.Store except [
+  commands.save,
+  saved_state.Database.state,
+  saved_state.Database.upkeep,
+  saved_state.Database.attend,
+]
 
 data Options is cli.Cli {
   listen: net.Address,  // where clients connect

@@ -4,19 +4,17 @@ import server/listener
 import ./delivery { Held }
 import ./layout { Layout, Length, max_piece_size, Position, Rate, Span, Tracks }
 import ./names { Name }
-import ./orders { Amendment, Passage }
+import ./orders { Passage }
 import ./pieces { Digest }
 import ./rejection { Rejection }
+import ./state { Write }
 
 const max_line_size = 4_096
 const max_held_pieces = 3_600  // An hour of one track.
 
 pub type Request =
-  | create(recording: Name, layout: Layout)
-  | put(recording: Name, track: Name, index: Int, digest: Digest, bytes: List<u8>)
+  | write(recording: Name, write: Write)
   | uploaded(recording: Name)
-  | publish(recording: Name)
-  | amend(recording: Name, amendment: Amendment)
   | order(recording: Name)
   | list(after: Name?)
   | info(recording: Name)
@@ -35,23 +33,25 @@ pub fn read_request(edit connection: listener.Connection) -> Request {
   words = split_words(line)
   match words[..] {
     ["CREATE", recording, rate, length, ..] =>
-      :create(parse_name(recording), parse_layout(rate, length, words[4..]))
-    ["PUT", recording, track, index, size, digest] => :put(
+      :write(parse_name(recording), :create(parse_layout(rate, length, words[4..])))
+    ["PUT", recording, track, index, size, digest] => :write(
       parse_name(recording),
-      parse_name(track),
-      parse_number(index),
-      parse_digest(digest),
-      read_samples(edit connection, parse_number(size)),
+      :put(
+        parse_name(track),
+        parse_number(index),
+        parse_digest(digest),
+        read_samples(edit connection, parse_number(size)),
+      ),
     )
     ["UPLOADED", recording] => :uploaded(parse_name(recording))
-    ["PUBLISH", recording] => :publish(parse_name(recording))
+    ["PUBLISH", recording] => :write(parse_name(recording), :publish)
     ["SEAL", recording, name, ..] =>
-      :amend(parse_name(recording), :seal(parse_name(name), parse_passage(words[3..])))
-    ["UNSEAL", recording, name] => :amend(parse_name(recording), :unseal(parse_name(name)))
+      :write(parse_name(recording), :amend(:seal(parse_name(name), parse_passage(words[3..]))))
+    ["UNSEAL", recording, name] => :write(parse_name(recording), :amend(:unseal(parse_name(name))))
     ["CLEAR", recording, name, person] =>
-      :amend(parse_name(recording), :clear(parse_name(name), parse_name(person)))
+      :write(parse_name(recording), :amend(:clear(parse_name(name), parse_name(person))))
     ["REVOKE", recording, name, person] =>
-      :amend(parse_name(recording), :revoke(parse_name(name), parse_name(person)))
+      :write(parse_name(recording), :amend(:revoke(parse_name(name), parse_name(person))))
     ["ORDER", recording] => :order(parse_name(recording))
     ["LIST"] => :list(none)
     ["LIST", after] => :list(parse_name(after))

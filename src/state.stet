@@ -27,6 +27,13 @@ pub type State {
 
 pub State is store.Tables
 
+// Everything that a clerk can do to a recording.
+pub type Write =
+  | create(layout: Layout)
+  | put(track: Name, index: Int, digest: Digest, bytes: List<u8>)
+  | publish
+  | amend(amendment: Amendment)
+
 pub const database = saved_state.Database<State>.new()
 
 pub State is saved_state.Stored {
@@ -43,6 +50,19 @@ pub State is saved_state.Stored {
       and after.fingerprints.all_changes(before.fingerprints, (key, _, _) => before.is_draft(key.0))
     tx.guard_rule("only a draft's audio can change", keeps_audio)
   }
+}
+
+// This is the only way for other modules to change the State. Returns the version of the
+// recording's order afterward.
+pub fn State.apply(edit self, name: Name, write: Write) -> Int {
+  match write {
+    :create(layout) => @create(name, layout)
+    :put(track, index, digest, bytes) => @upload(name, track, index, bytes, digest)
+    :publish => @publish(name)
+    :amend(amendment) => @amend(name, amendment)
+  }
+
+  @recordings.read(name, recording => recording.version) else panic("it has just been written to")
 }
 
 // ## Recordings
@@ -63,7 +83,7 @@ pub fn State.published(self, name: Name) -> Recording {
 }
 
 // Repeating this changes nothing, so that a client who lost the reply can ask again.
-pub fn State.create(edit self, name: Name, layout: Layout) {
+fn State.create(edit self, name: Name, layout: Layout) {
   if @recordings.get(name) is some(existing) {
     if existing.layout != layout { fail Rejection.exists }
     return
@@ -73,7 +93,7 @@ pub fn State.create(edit self, name: Name, layout: Layout) {
   @recordings.insert(name, Recording { layout, order: Frozen.of(Order()) })
 }
 
-pub fn State.publish(edit self, name: Name) {
+fn State.publish(edit self, name: Name) {
   var recording = @recording(name)
   count = recording.layout.piece_count()
   if recording.layout.tracks.any(track => @uploaded_count(name, track) < count) {
@@ -84,16 +104,14 @@ pub fn State.publish(edit self, name: Name) {
   @recordings.put(name, recording)
 }
 
-// Returns the order's version afterward.
-pub fn State.amend(edit self, name: Name, amendment: Amendment) -> Int {
+fn State.amend(edit self, name: Name, amendment: Amendment) {
   recording = @recording(name)
   var order = copy recording.order.value
   order.amend(recording.layout, amendment)
-  if order == recording.order.value { return recording.version }
+  if order == recording.order.value { return }
 
   version = recording.version + 1
   @recordings.put(name, Recording { ..recording, order: Frozen.of(order), version })
-  version
 }
 
 // ## Pieces
@@ -104,7 +122,7 @@ pub fn State.uploaded_count(self, name: Name, track: Name) -> Int {
 }
 
 // Adds a track's next piece, or replaces an earlier one.
-pub fn State.upload(edit self, name: Name, track: Name, index: Int, bytes: [u8], digest: Digest) {
+fn State.upload(edit self, name: Name, track: Name, index: Int, bytes: [u8], digest: Digest) {
   recording = @recording(name)
   if recording.is_published { fail Rejection.published }
   span = recording.layout.span_of_piece(track, index)
