@@ -15,6 +15,7 @@
 4. Only a clerk can add a recording or change its sealing order, and a change to one passage leaves the others as they were.
 5. A seal or a piece that the server confirmed is still there after a crash.
 6. Nobody hears a recording before a clerk publishes it, and after that its audio never changes.
+7. A seal lasts until a clerk lifts that very seal, whatever else is done to the recording.
 
 ## Other rules
 - A seal applies to every piece that's built after it's confirmed, even for a request that was already queued. A piece that was already on its way is finished, and REPAIR lists it. The server can't make anyone delete a copy.

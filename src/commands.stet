@@ -58,7 +58,11 @@ fn carry_out(caller: Caller, name: Name, write: Write) -> List<u8> {
 }
 
 fn save(name: Name, write: Write) -> Int {
-  database.change(rules.no_caller(), (state, _) => state.apply(name, write))
+  database.change(rules.no_caller(), (state, _) => {
+    claim state.keeps_seals(old state, name, write)
+
+    state.apply(name, write)
+  })
 }
 
 fn uploaded(name: Name) -> List<u8> {

@@ -241,6 +241,22 @@ test "an amendment that's repeated or rejected leaves the order as it was" {
   })
 }
 
+test "a seal on a draft lasts through the rest of the upload, and through repeated requests" {
+  with_server(() => {
+    expect send("rosa", "CREATE h 4 10 quechua spanish") == "OK 3"
+    expect send("rosa", "SEAL h p quechua 1 5 spanish 6 10") == "OK 1"
+    expect send("rosa", "CLEAR h p beto") == "OK 2"
+    upload_hearing()
+    publish_hearing()  // This sends the CREATE and each PUT again.
+    expect send("rosa", "CREATE h 4 10 quechua spanish") == "OK 3"
+    expect send("rosa", "PUBLISH h") == "OK published"
+
+    expect send("rosa", "ORDER h") == "OK 2 1\np quechua 1 5 spanish 6 10 beto"
+    expect listen("ana", "quechua") == "Aa...... ..FfGgHh IiJj"
+    expect listen("ana", "spanish") == "KkLlMmNn OoPp.... ...."
+  })
+}
+
 test "seals that are made at once are all kept, and only one of them gets a contested name" {
   with_server(() => {
     expect send("rosa", "CREATE h 4 10 quechua spanish") == "OK 3"

@@ -80,6 +80,13 @@ pub fn Order.amend(edit self, layout: Layout, amendment: Amendment) {
     if other != amendment.name() { @seals.get(other) == (old @seals).get(other) }
   }
 
+  // An amendment that's accepted does just what it says, and one that isn't does nothing.
+  claim if succeeds {
+    amendment.turns((old @seals).get(amendment.name()), @seals.get(amendment.name()))
+  } else {
+    self == old self
+  }
+
   match amendment {
     :seal(name, passage) => @seal(layout, name, passage)
     :unseal(name) => @unseal(name)
@@ -88,7 +95,23 @@ pub fn Order.amend(edit self, layout: Layout, amendment: Amendment) {
   }
 }
 
-spec fn Amendment.name(self) -> Str {
+// What an amendment means: whether it takes the seal that it names from `before` to `after`.
+pub spec fn Amendment.turns(self, before: Seal?, after: Seal?) -> Bool {
+  match (self, before, after) {
+    (:seal(_, passage), none, some(now)) => now.passage == passage and now.cleared.is_empty()
+    (:seal(_, passage), some(was), some(now)) => now.passage == passage and now == was
+    (:unseal(_), some(_), none) => true
+    (:clear(_, person), some(was), some(now)) => now.passage == was.passage and every other: Text {
+      now.cleared.has(other) == (was.cleared.has(other) or other == person)
+    }
+    (:revoke(_, person), some(was), some(now)) => now.passage == was.passage and every other: Text {
+      now.cleared.has(other) == (was.cleared.has(other) and other != person)
+    }
+    else => false
+  }
+}
+
+pub spec fn Amendment.name(self) -> Str {
   match self {
     :seal(name, _) | :unseal(name) | :clear(name, _) | :revoke(name, _) => name
   }

@@ -3,7 +3,7 @@ import server/saved_state
 import server/store
 import ./layout { Layout }
 import ./names { Name }
-import ./orders { Amendment, Order }
+import ./orders { Amendment, Order, Seal }
 import ./pieces { Digest, Fingerprint, Piece }
 import ./rejection { Rejection }
 
@@ -55,6 +55,21 @@ pub State is saved_state.Stored {
 // This is the only way for other modules to change the State. Returns the version of the
 // recording's order afterward.
 pub fn State.apply(edit self, name: Name, write: Write) -> Int {
+  claim @keeps_seals(old self, name, write)
+
+  // An accepted amendment is in the stored order, and nothing else changes any order.
+  claim every recording: Name, passage: Text {
+    (was, now) = ((old self).seal_of(recording, passage), @seal_of(recording, passage))
+    if succeeds
+        and recording == name
+        and write is :amend(amendment)
+        and amendment.name() == passage {
+      amendment.turns(was, now)
+    } else {
+      now == was
+    }
+  }
+
   match write {
     :create(layout) => @create(name, layout)
     :put(track, index, digest, bytes) => @upload(name, track, index, bytes, digest)
@@ -63,6 +78,29 @@ pub fn State.apply(edit self, name: Name, write: Write) -> Int {
   }
 
   @recordings.read(name, recording => recording.version) else panic("it has just been written to")
+}
+
+spec fn State.seal_of(self, recording: Name, passage: Str) -> Seal? {
+  (try @recordings.row(recording)).order.value.seals.get(passage)
+}
+
+// **A seal lasts.** It stays where it is until that very seal is lifted, and nobody is cleared for
+// it except by a CLEAR that names it and them.
+pub spec fn State.keeps_seals(self, before: State, name: Name, write: Write) -> Bool {
+  every recording: Name, passage: Text {
+    is_lifted = recording == name and write is :amend(:unseal(lifted)) and lifted == passage
+    if before.seal_of(recording, passage) is some(was) and not is_lifted {
+      @seal_of(recording, passage) is some(now)
+        and now.passage == was.passage
+        and every person in now.cleared {
+          was.cleared.has(person)
+            or (recording == name
+              and write is :amend(:clear(seal, cleared))
+              and seal == passage
+              and cleared == person)
+        }
+    }
+  }
 }
 
 // ## Recordings
