@@ -5,4 +5,5 @@ limits src/main.stet
   may listen on $--listen
   may read $BACKUP_SENT, $--tokens
   may edit $--data, data
+  nobody may use saved_state.Tx.skip_proof
   only src/access may use credentials.any_from_text

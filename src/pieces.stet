@@ -17,6 +17,10 @@ pub type Fingerprint { digest: Digest }
 pub Piece is store.Row
 pub Fingerprint is store.Row
 
+pub spec fn Piece.recorded(self) -> [u8] { @bytes }
+
+pub spec fn Fingerprint.is_of(self, piece: Piece) -> Bool { @digest == sha256.sha256(piece.bytes) }
+
 // Checks an upload against the place that it's for, and against the digest that came with it.
 pub fn receive(span: Span, bytes: [u8], digest: Digest) -> (Piece, Fingerprint) {
   claim succeeds
@@ -74,7 +78,7 @@ pub proof fn fingerprint_is_exact(
   span: Span,
 ) {
   require piece.bytes.size == bytes_per_sample * span.length()
-  require fingerprint.digest == sha256.sha256(piece.bytes)
+  require fingerprint.is_of(piece)
 
   claim if fingerprint.heard_by(person, order, span) is some(digest) {
     digest == sha256.sha256(piece.heard_by(person, order, span))

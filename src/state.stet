@@ -38,19 +38,49 @@ pub const database = saved_state.Database<State>.new()
 
 pub State is saved_state.Stored {
   fn rules(before: State, after: State, edit tx: saved_state.Tx) {
-    keeps_recordings = after.recordings.all_changes(before.recordings, (_, was, now) => {
+    recordings_stay = after.recordings.all_changes(before.recordings, (_, was, now) => {
       earlier = was else return true
       later = now else return false
       later.layout == earlier.layout and (later.is_published or not earlier.is_published)
     })
 
-    tx.guard_rule("a recording is never removed, reshaped or taken back", keeps_recordings)
+    kept_recordings =
+      tx.keeps_rule("a recording is never removed, reshaped or taken back", recordings_stay)
+    proved require kept_recordings
 
-    keeps_audio = after.pieces.all_changes(before.pieces, (key, _, _) => before.is_draft(key.0))
+    only_drafts = after.pieces.all_changes(before.pieces, (key, _, _) => before.is_draft(key.0))
       and after.fingerprints.all_changes(before.fingerprints, (key, _, _) => before.is_draft(key.0))
-    tx.guard_rule("only a draft's audio can change", keeps_audio)
+    kept_audio = tx.keeps_rule("only a draft's audio can change", only_drafts)
+    proved require kept_audio
+
+    // A caller relies on the version to know whether to ask for a repair.
+    versions_count = after.recordings.all_changes(before.recordings, (_, was, now) => {
+      (some(earlier), some(later)) = (was, now) else return true
+      later.version
+        == earlier.version + if later.order.value == earlier.order.value { 0 } else { 1 }
+    })
+
+    kept_versions = tx.keeps_rule("a version counts the changes to an order", versions_count)
+    proved require kept_versions
+
+    if not tx.skips_proof {
+      proved require if before.is_valid() { after.is_valid() }
+    }
   }
 }
+
+// Each piece is stored with its own digest. REPAIR relies on that.
+pub spec fn State.is_valid(self) -> Bool {
+  every key: PieceKey {
+    match (@pieces.row(key), @fingerprints.row(key)) {
+      (some(piece), some(fingerprint)) => fingerprint.is_of(piece)
+      (none, none) => true
+      else => false
+    }
+  }
+}
+
+pub proof fn new_state_is_valid() { claim State {}.is_valid() }
 
 // This is the only way for other modules to change the State. Returns the version of the
 // recording's order afterward.
@@ -70,6 +100,22 @@ pub fn State.apply(edit self, name: Name, write: Write) -> Int {
     }
   }
 
+  // An accepted upload is stored in the place that it was sent for, and no other audio changes.
+  claim every key: PieceKey {
+    if succeeds and write is :put(track, index, _, bytes) and key == (name, track, index) {
+      @pieces.row(key) is some(piece) and piece.recorded() == bytes
+    } else {
+      @pieces.row(key) == (old @pieces).row(key)
+    }
+  }
+
+  // A recording is published by a PUBLISH that names it, and in no other way.
+  claim every recording: Name {
+    @is_published(recording)
+      == ((old self).is_published(recording)
+        or (succeeds and recording == name and write is :publish))
+  }
+
   match write {
     :create(layout) => @create(name, layout)
     :put(track, index, digest, bytes) => @upload(name, track, index, bytes, digest)
@@ -79,6 +125,8 @@ pub fn State.apply(edit self, name: Name, write: Write) -> Int {
 
   @recordings.read(name, recording => recording.version) else panic("it has just been written to")
 }
+
+spec fn State.is_published(self, name: Name) -> Bool { @recordings.row(name)?.is_published == true }
 
 spec fn State.seal_of(self, recording: Name, passage: Str) -> Seal? {
   (try @recordings.row(recording)).order.value.seals.get(passage)

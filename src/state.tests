@@ -1,10 +1,17 @@
 // These tests break each rule in `State.rules` on purpose, which the commands never do.
 import sha256
+import ./layout { Span }
+import ./orders { Passage }
 
-const one_piece: Layout = Layout { rate: 1, length: 1, tracks: ["quechua"] }
+const one_piece: Layout = Layout { rate: 1, length: 1, tracks: ["quechua", "spanish"] }
+
+const passage: Passage = Passage {
+  original: Span { track: "quechua", start: 0, end: 1 },
+  interpretation: Span { track: "spanish", start: 0, end: 1 },
+}
 
 fn upload(edit state: State, name: Name, sample: [u8]) {
-  state.upload(name, "quechua", 0, sample, sha256.sha256(sample))
+  for track in one_piece.tracks { state.upload(name, track, 0, sample, sha256.sha256(sample)) }
 }
 
 // Returns whether the rules allow this edit to a State that has a draft and a published recording.
@@ -13,6 +20,7 @@ fn is_allowed(make_edit: fn(edit State) fails Rejection) -> Bool {
   for name in ["draft", "published"] {
     before.create(name, one_piece)
     upload(edit before, name, "ab")
+    before.amend(name, :seal("p", passage))
   }
 
   before.publish("published")
@@ -39,4 +47,19 @@ test "only a draft's audio can change" {
   expect is_allowed(state => upload(edit state, "draft", "cd"))
   expect not is_allowed(state => state.pieces.remove(("published", "quechua", 0)))
   expect not is_allowed(state => state.fingerprints.remove(("published", "quechua", 0)))
+}
+
+test "an order and its version change together, one step at a time" {
+  expect is_allowed(state => state.amend("published", :seal("q", passage)))
+  expect not is_allowed(state => {
+    _ = state.recordings.update("draft", it => { it.order = Frozen.of(Order()) })
+  })
+
+  expect not is_allowed(state => {
+    _ = state.recordings.update("draft", it => { it.version += 1 })
+  })
+
+  expect not is_allowed(state => {
+    for name in ["q", "r"] { state.amend("published", :seal(name, passage)) }
+  })
 }
