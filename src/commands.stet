@@ -23,6 +23,12 @@ pub fn run(caller: Caller, request: Request) -> List<u8> {
   claim before save(name, write) { request == :write(name, write) }
   claim if succeeds and request is :write(..) { save returned _ }
 
+  // GET's reply is made from the piece that was fetched for this caller, and from nothing else.
+  claim if succeeds and request is :get(name, track, index) {
+    last delivery.fetch(caller, name, track, index) returned (version, bytes)
+      and result == piece_reply(version, bytes)
+  }
+
   if not caller.may_make(request) { fail Rejection.denied }
   match request {
     :write(name, write) => carry_out(caller, name, write)
@@ -32,7 +38,7 @@ pub fn run(caller: Caller, request: Request) -> List<u8> {
     :info(name) => info(caller, name)
     :get(name, track, index) => {
       (version, bytes) = delivery.fetch(caller, name, track, index)
-      concat([ok("{version} {bytes.size} {codec.hex(sha256.sha256(bytes))}"), bytes])
+      piece_reply(version, bytes)
     }
     :repair(name, track, held) => {
       (version, stale) = delivery.find_stale(caller, name, track, held)
@@ -103,6 +109,10 @@ fn info(caller: Caller, name: Name) -> List<u8> {
   status = if recording.is_published { "published" } else { "draft" }
   shape = "{layout.rate} {layout.length} {layout.piece_count()} {layout.tracks.join(" ")}"
   ok("{recording.version} {status} {shape}")
+}
+
+fn piece_reply(version: Int, bytes: [u8]) -> List<u8> {
+  concat([ok("{version} {bytes.size} {codec.hex(sha256.sha256(bytes))}"), bytes])
 }
 
 fn ok(words: Str) -> List<u8> { concat(["OK {words}\n"]) }

@@ -1,24 +1,81 @@
 // What a caller is given of a published recording.
 import sha256
+import server/saved_state
 import server/store
 import ./access { Caller }
 import ./names { Name }
-import ./pieces { Digest }
+import ./orders { Order }
+import ./pieces { Digest, Piece }
 import ./rejection { Rejection }
-import ./state { database, State }
+import ./state { database, Recording, State }
 
 // A piece that a caller has, and the digest of their copy.
 pub data Held { index: Int, digest: Digest }
 
+// What a person may hear of a stored piece under an order.
+pub spec fn heard(
+  state: State,
+  order: Order,
+  person: Str,
+  name: Name,
+  track: Name,
+  index: Int,
+) -> [u8] {
+  recording = state.recordings.row(name) else return []
+  piece = state.stored_piece(name, track, index) else return []
+  piece.silenced(person, order, track, index * recording.layout.rate)
+}
+
+// Why these pieces can't be delivered. It isn't given the audio, so it can't give any away.
+spec fn refusal(recording: Recording?, track: Name, indexes: [Int]) -> Rejection? {
+  Recording { layout, is_published, .. } = recording else return :missing
+  if not is_published { return :missing }
+  is_in_range = layout.tracks.has(track)
+    and every index in indexes { 0 <= index and index * layout.rate < layout.length }
+  if is_in_range { none } else { :range }
+}
+
 // Returns the order's version, and the piece as the caller may hear it under that order. Send it
 // without waiting for anything first, or a newer seal could be missed.
 pub fn fetch(caller: Caller, name: Name, track: Name, index: Int) -> (Int, List<u8>) {
-  span = database.state().published(name).layout.span_of_piece(track, index)
-  piece = store.read_state(database.state(), state => state.piece(name, track, index))
+  // It's the published piece that was asked for, silenced for this caller under the latest order.
+  claim if succeeds {
+    last saved_state.Database<State>.state returned latest
+      and latest.recordings.row(name) is some(recording)
+      and result.0 == recording.version
+      and any saved_state.Database<State>.state returned earlier {
+        refusal(earlier.recordings.row(name), track, [index]) is none
+          and result.1 == heard(earlier, recording.order, caller.name, name, track, index)
+      }
+  }
+
+  // That order is looked up after the only wait, so it has each seal that was confirmed meanwhile.
+  claim if succeeds {
+    after store.read_state returned _ { saved_state.Database.state called }
+  }
+
+  claim never uses tasks except [store.read_state, store.DiskReads, saved_state.Database.state]
+
+  claim if fails Rejection(reason) {
+    last saved_state.Database<State>.state returned latest
+      and refusal(latest.recordings.row(name), track, [index]) == some(reason)
+  }
+
+  snapshot = database.state()
+  span = snapshot.published(name).layout.span_of_piece(track, index)
+  piece = read_piece(snapshot, name, track, index)
 
   // Look at the order only now, because a clerk may have sealed more while the disk was read.
   recording = database.state().published(name)
   (recording.version, piece.heard_by(caller.name, recording.order.value, span))
+}
+
+fn read_piece(snapshot: Frozen<State>, name: Name, track: Name, index: Int) -> Piece {
+  claim if succeeds {
+    identical(snapshot.stored_piece(name, track, index), some(result))
+  }
+
+  store.read_state(copy snapshot, state => state.piece(name, track, index))
 }
 
 // Returns the order's version, and the indexes of the held pieces that differ from what the caller

@@ -21,6 +21,15 @@ pub spec fn Piece.recorded(self) -> [u8] { @bytes }
 
 pub spec fn Fingerprint.is_of(self, piece: Piece) -> Bool { @digest == sha256.sha256(piece.bytes) }
 
+// The bytes that a person may hear of a piece that begins at sample `start`.
+pub spec fn Piece.silenced(self, person: Str, order: Order, track: Str, start: Int) -> [u8] {
+  claim result.size == @bytes.size
+
+  range_list(0, @bytes.size).map(at => {
+    if order.withholds(person, track, start + at / 2) { u8(0) } else { @bytes[at] }
+  })
+}
+
 // Checks an upload against the place that it's for, and against the digest that came with it.
 pub fn receive(span: Span, bytes: [u8], digest: Digest) -> (Piece, Fingerprint) {
   claim succeeds
@@ -42,6 +51,8 @@ pub fn Piece.heard_by(self, person: Str, order: Order, span: Span) -> List<u8> {
     result[at]
       == if order.withholds(person, span.track, span.start + at / 2) { 0 } else { @bytes[at] }
   }
+
+  claim result == @silenced(person, order, span.track, span.start)
 
   var heard = copy @bytes
   silences = order.silences(person, span)

@@ -161,7 +161,12 @@ pub fn State.recording(self, name: Name) -> Recording {
 
 // A draft isn't delivered to anyone, since its passages may not all be sealed yet.
 pub fn State.published(self, name: Name) -> Recording {
-  claim if succeeds { result.is_published }
+  claim succeeds == @is_published(name)
+  claim if succeeds {
+    result.is_published and identical(@recordings.row(name), some(result))
+  } else {
+    fails Rejection.missing
+  }
 
   recording = @recording(name)
   if not recording.is_published { fail Rejection.missing }
@@ -219,8 +224,14 @@ fn State.upload(edit self, name: Name, track: Name, index: Int, bytes: [u8], dig
   @fingerprints.put((name, track, index), fingerprint)
 }
 
+pub spec fn State.stored_piece(self, name: Name, track: Name, index: Int) -> Piece? {
+  @pieces.row((name, track, index))
+}
+
 // The piece has to have been uploaded, as all of a published recording's have.
 pub fn State.piece(self, name: Name, track: Name, index: Int) -> Piece {
+  claim identical(@stored_piece(name, track, index), some(result))
+
   @pieces.get((name, track, index)) else panic("a published recording has all of its pieces")
 }
 

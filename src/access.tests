@@ -1,0 +1,2 @@
+// A caller for tests that have no connection to sign in on.
+pub fn interpreter(name: Str) -> Caller { Caller { name, role: :interpreter } }
