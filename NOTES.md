@@ -28,5 +28,6 @@
 - Names are compared byte for byte, so case and accents matter.
 - A draft is `missing` to an interpreter, and to anyone's GET or REPAIR.
 - A track is uploaded in order, and a draft's pieces can be replaced. A recording can't be deleted, even as a draft.
+- REPAIR answers under the order as it was when it began, and gives that version. A seal that's confirmed meanwhile shows in the next one.
 - REPAIR also lists a piece that was damaged or cut short on the caller's side.
 - A connection is closed after five idle minutes, or a minute's silence partway through a request.

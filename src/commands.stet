@@ -29,6 +29,12 @@ pub fn run(caller: Caller, request: Request) -> List<u8> {
       and result == piece_reply(version, bytes)
   }
 
+  // Likewise for REPAIR and its list.
+  claim if succeeds and request is :repair(name, track, held) {
+    last delivery.find_stale(caller, name, track, held) returned (version, stale)
+      and result == repair_reply(version, stale)
+  }
+
   if not caller.may_make(request) { fail Rejection.denied }
   match request {
     :write(name, write) => carry_out(caller, name, write)
@@ -42,7 +48,7 @@ pub fn run(caller: Caller, request: Request) -> List<u8> {
     }
     :repair(name, track, held) => {
       (version, stale) = delivery.find_stale(caller, name, track, held)
-      listing("{version} {stale.size}", stale.map(index => "{index}"))
+      repair_reply(version, stale)
     }
   }
 }
@@ -113,6 +119,10 @@ fn info(caller: Caller, name: Name) -> List<u8> {
 
 fn piece_reply(version: Int, bytes: [u8]) -> List<u8> {
   concat([ok("{version} {bytes.size} {codec.hex(sha256.sha256(bytes))}"), bytes])
+}
+
+fn repair_reply(version: Int, stale: [Int]) -> List<u8> {
+  listing("{version} {stale.size}", stale.map(index => "{index}"))
 }
 
 fn ok(words: Str) -> List<u8> { concat(["OK {words}\n"]) }

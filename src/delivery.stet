@@ -26,6 +26,22 @@ pub spec fn heard(
   piece.silenced(person, order, track, index * recording.layout.rate)
 }
 
+// The indexes of the held pieces that aren't what a person may hear under an order.
+pub spec fn changed(
+  state: State,
+  order: Order,
+  person: Str,
+  name: Name,
+  track: Name,
+  held: [Held],
+) -> [Int] {
+  held
+    .filter(
+      piece => piece.digest != sha256.sha256(heard(state, order, person, name, track, piece.index))
+    )
+    .map(piece => piece.index)
+}
+
 // Why these pieces can't be delivered. It isn't given the audio, so it can't give any away.
 spec fn refusal(recording: Recording?, track: Name, indexes: [Int]) -> Rejection? {
   Recording { layout, is_published, .. } = recording else return :missing
@@ -84,19 +100,62 @@ fn read_piece(snapshot: Frozen<State>, name: Name, track: Name, index: Int) -> P
 // Comparing digests needs no history, so the pieces may come from any mix of earlier orders. It
 // also tells the caller nothing about audio that's now withheld, as comparing two orders would.
 pub fn find_stale(caller: Caller, name: Name, track: Name, held: [Held]) -> (Int, List<Int>) {
+  // **Repair.** It lists each held piece whose digest isn't that of what the caller may now hear,
+  // and no other.
+  claim if succeeds {
+    last saved_state.Database<State>.state returned state
+      and state.recordings.row(name) is some(recording)
+      and refusal(recording, track, held.map(piece => piece.index)) is none
+      and result.0 == recording.version
+      and if state.is_valid() {
+        result.1 == changed(state, recording.order, caller.name, name, track, held)
+      }
+  }
+
+  claim if fails Rejection(reason) {
+    last saved_state.Database<State>.state returned state
+      and refusal(state.recordings.row(name), track, held.map(piece => piece.index)) == some(reason)
+  }
+
   snapshot = database.state()
   recording = snapshot.published(name)
   if not recording.layout.tracks.has(track) { fail Rejection.range }
 
   // Each piece is a read of its own, so that other callers are served in between.
-  stale = held.filter(piece => {
-    piece.digest != store.read_state(
-      copy snapshot,
-      state => current_digest(state, caller, name, track, piece.index),
-    )
-  })
+  var stale = List<Int>()
+  for done, piece in held {
+    invariant if snapshot.is_valid() {
+      stale == changed(snapshot, recording.order, caller.name, name, track, held[..done])
+    }
 
-  (recording.version, stale.map(piece => piece.index))
+    if piece.digest != read_digest(snapshot, caller, name, track, piece.index) {
+      stale.push(piece.index)
+    }
+  }
+
+  (recording.version, stale)
+}
+
+fn read_digest(
+  snapshot: Frozen<State>,
+  caller: Caller,
+  name: Name,
+  track: Name,
+  index: Int,
+) -> Digest {
+  claim if succeeds {
+    refusal(snapshot.recordings.row(name), track, [index]) is none
+  }
+
+  claim if fails Rejection(reason) {
+    refusal(snapshot.recordings.row(name), track, [index]) == some(reason)
+  }
+
+  claim if succeeds and snapshot.is_valid() and snapshot.recordings.row(name) is some(recording) {
+    result == sha256.sha256(heard(snapshot, recording.order, caller.name, name, track, index))
+  }
+
+  store.read_state(copy snapshot, state => current_digest(state, caller, name, track, index))
 }
 
 // Most pieces have nothing silenced, and their samples needn't be read.
@@ -106,4 +165,25 @@ fn current_digest(state: State, caller: Caller, name: Name, track: Name, index: 
   span = recording.layout.span_of_piece(track, index)
   state.fingerprint(name, track, index).heard_by(caller.name, order, span)
     else sha256.sha256(state.piece(name, track, index).heard_by(caller.name, order, span))
+}
+
+// Nobody is told to download again what they already have. Each held piece may have come from a
+// different earlier order.
+pub proof fn only_changed_pieces_are_listed(
+  state: State,
+  order: Order,
+  person: Str,
+  name: Name,
+  track: Name,
+  held: [Held],
+  copies: [List<u8>],
+) {
+  require copies.size == held.size
+  require every i in 0..held.size { held[i].digest == sha256.sha256(copies[i]) }
+
+  claim every index in changed(state, order, person, name, track, held) {
+    any i in 0..held.size {
+      held[i].index == index and copies[i] != heard(state, order, person, name, track, index)
+    }
+  }
 }

@@ -51,3 +51,8 @@ pub fn Layout.span_of_piece(self, track: Name, index: Int) -> Span {
   start = index * @rate
   Span { track, start, end: min(start + @rate, @length) }
 }
+
+// In bytes.
+pub spec fn Layout.piece_size(self, index: Int) -> Int {
+  bytes_per_sample * (min((index + 1) * @rate, @length) - index * @rate)
+}

@@ -69,11 +69,13 @@ pub State is saved_state.Stored {
   }
 }
 
-// Each piece is stored with its own digest. REPAIR relies on that.
+// Each piece is stored with its own digest, and is as long as its place. REPAIR relies on both.
 pub spec fn State.is_valid(self) -> Bool {
   every key: PieceKey {
     match (@pieces.row(key), @fingerprints.row(key)) {
       (some(piece), some(fingerprint)) => fingerprint.is_of(piece)
+        and @recordings.row(key.0) is some(recording)
+        and piece.recorded().size == recording.layout.piece_size(key.2)
       (none, none) => true
       else => false
     }
@@ -236,5 +238,9 @@ pub fn State.piece(self, name: Name, track: Name, index: Int) -> Piece {
 }
 
 pub fn State.fingerprint(self, name: Name, track: Name, index: Int) -> Fingerprint {
+  claim if @is_valid() {
+    @stored_piece(name, track, index) is some(piece) and result.is_of(piece)
+  }
+
   @fingerprints.get((name, track, index)) else panic("every piece has a fingerprint")
 }
