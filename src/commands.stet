@@ -35,6 +35,20 @@ pub fn run(caller: Caller, request: Request) -> List<u8> {
       and result == repair_reply(version, stale)
   }
 
+  // If either is refused, it's for delivery's reason.
+  claim if request is :get(..) | :repair(..) and fails Rejection(reason) {
+    delivery.fetch failed Rejection(reason) or delivery.find_stale failed Rejection(reason)
+  }
+
+  // The other requests are for clerks only, or don't look at the disk, where the audio is.
+  claim if caller.role is not :clerk and request is :write(..) | :uploaded(..) | :order(..) {
+    fails Rejection.denied
+  }
+
+  claim if request is :list(..) | :info(..) | :order(..) {
+    store.read_state never called and saved_state.Database.change never called
+  }
+
   if not caller.may_make(request) { fail Rejection.denied }
   match request {
     :write(name, write) => carry_out(caller, name, write)

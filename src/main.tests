@@ -421,6 +421,39 @@ test "REPAIR finds a piece that was cut short, and rejects what doesn't exist" {
   })
 }
 
+// ## Secrecy
+
+const possible_words = ["Bb", "Xx", "\0\0"]
+
+test "whatever the sealed words are, someone who isn't cleared gets the same replies" {
+  (words, person) = (each(possible_words), each("ana", "rosa"))
+  with_server(() => {
+    upload_hearing()
+    expect put("rosa", "h quechua 0", "Aa{words}CcDd") == "OK 0"
+    expect put("rosa", "h spanish 2", "{words}{words}") == "OK 2"
+    expect send("rosa", "SEAL h p quechua 1 2 spanish 8 10") == "OK 1"
+    expect send("rosa", "CLEAR h p beto") == "OK 2"
+    expect send("rosa", "PUBLISH h") == "OK published"
+
+    // Nothing that Beto was given may be kept for the next caller.
+    expect get("beto", "h quechua 0") == "Aa{words}CcDd".replace("\0", ".")
+    expect repair("beto", "h spanish", [(2, "{words}{words}")]) == "OK 2 0"
+
+    expect send(person, "LIST") == "OK 1\nh"
+    expect send(person, "INFO h") == "OK 2 published 4 10 3 quechua spanish"
+    expect listen(person, "quechua") == "Aa..CcDd EeFfGgHh IiJj"
+    expect listen(person, "spanish") == "KkLlMmNn OoPpQqRr ...."
+    for guess in possible_words {
+      expect repair(person, "h quechua", [(0, "Aa{guess}CcDd")])
+        == if guess == "\0\0" { "OK 2 0" } else { "OK 2 1\n0" }
+      expect repair(person, "h spanish", [(2, "{guess}{guess}")])
+        == if guess == "\0\0" { "OK 2 0" } else { "OK 2 1\n2" }
+      expect put(person, "h quechua 0", "Aa{guess}CcDd")
+        == if person == "rosa" { "ERR published" } else { "ERR denied" }
+    }
+  })
+}
+
 // ## Signing in
 
 test "nothing is run without a valid token" {
