@@ -18,6 +18,14 @@ pub type Caller { pub readonly name: Text, pub readonly role: Role }
 
 // Ask again for each request, since a token can be withdrawn while its connection is open.
 pub fn identify(socket: net.Conn, token: Str) -> Caller? {
+  // The caller is the token's owner, in the tokens that are in force now.
+  claim if result is some(caller) {
+    last config.LiveTokens.tokens returned live
+      and last auth_throttle.verify_token_text(_, token, used) returned :valid(owner)
+      and identical(used, live.value)
+      and owner == caller.name
+  }
+
   // A clerk's own token has the role 2, and their name isn't also listed with the role 1.
   claim if result is some(caller) and caller.role is :clerk {
     last listed_role(token) returned some(2)

@@ -14,6 +14,7 @@ import ./secrecy
 import ./state { database }
 import ./talk
 import ./commands
+import ./delivery
 
 // Every change to the store goes through `commands.save`. The other three only read and maintain
 // it.
@@ -23,6 +24,11 @@ claim never uses saved_state.Store except [
   saved_state.Database.upkeep,
   saved_state.Database.attend,
 ]
+
+// Audio is read only for a GET or a REPAIR, and only a signed-in caller's requests are run.
+claim never uses state.State.piece except [delivery.fetch, delivery.find_stale]
+claim never uses state.State.fingerprint except [delivery.find_stale]
+claim never uses commands.run except [talk.respond]
 
 data Options is cli.Cli {
   listen: net.Address,  // where clients connect

@@ -17,6 +17,21 @@ pub const options: listener.Options = listener.Options {
 }
 
 pub fn handle_connection(edit connection: listener.Connection) {
+  // Each request is made with the token that this connection signed in with.
+  claim before respond(_, given) { last sign_in returned some(accepted) and accepted == given }
+
+  // Once the caller has signed in, all that's sent is an error or the latest request's reply.
+  claim before listener.Connection.send(_, bytes) {
+    not respond called
+      or bytes.starts_with("ERR ")
+      or (last respond returned reply and reply == bytes)
+  }
+
+  // A reply is on its way before the next request is read.
+  claim before respond(_, _) {
+    after respond returned _ { listener.Connection.flush called }
+  }
+
   token = sign_in(edit connection) else return
   loop {
     connection.mark_idle()  // A shutdown doesn't wait for a connection that is between requests.
@@ -54,6 +69,17 @@ fn sign_in(edit connection: listener.Connection) -> Text? {
 }
 
 fn respond(edit connection: listener.Connection, token: Str) -> List<u8> {
+  // The request that was read is run for the token's owner, who is looked up once it has arrived.
+  claim before commands.run(caller, request) {
+    last access.identify(_, token) returned some(owner)
+      and owner == caller
+      and last protocol.read_request returned asked
+      and asked == request
+      and after protocol.read_request returned _ { access.identify called }
+  }
+
+  claim if succeeds { last commands.run returned reply and reply == result }
+
   request = protocol.read_request(edit connection)
   caller = access.identify(connection.socket, token) else fail Rejection.token
   commands.run(caller, request)
