@@ -325,6 +325,35 @@ test "where seals overlap, being cleared for one doesn't uncover the other" {
   })
 }
 
+test "each recording has its own audio and order, even where the names in them are the same" {
+  with_server(() => {
+    publish_hearing()
+    expect send("rosa", "CREATE g 2 4 quechua spanish") == "OK 2"
+    for track in ["quechua", "spanish"] {
+      for index, piece in ["UuVv", "WwXx"] {
+        expect put("rosa", "g {track} {index}", piece) == "OK {index}"
+      }
+    }
+
+    expect send("rosa", "PUBLISH g") == "OK published"
+    expect send("rosa", "SEAL h p quechua 0 1 spanish 4 5") == "OK 1"
+    expect send("rosa", "SEAL g p quechua 1 2 spanish 3 4") == "OK 1"
+    expect send("rosa", "CLEAR g p ana") == "OK 2"
+    for (person, place, held, heard, repairs) in [
+      ("ana", "h quechua", "AaBbCcDd", "..BbCcDd", "OK 1 1\n0"),
+      ("ana", "g quechua", "UuVv", "UuVv", "OK 2 0"),
+      ("beto", "g quechua", "UuVv", "Uu..", "OK 2 1\n0"),
+    ] {
+      expect get(person, "{place} 0") == heard
+      expect repair(person, place, [(0, held)]) == repairs
+    }
+
+    expect send("rosa", "UNSEAL g p") == "OK 3"
+    expect get("beto", "g spanish 1") == "WwXx"
+    expect get("beto", "h spanish 1") == "..PpQqRr"
+  })
+}
+
 test "a caller who fetches during a seal gets one order or the other, and then only the new one" {
   with_server(() => {
     publish_hearing()
@@ -714,5 +743,172 @@ test "pieces that were fetched under any mix of orders are silenced and repaired
         expect held[index] == model_piece(seals, person, track, index)
       }
     })
+  })
+}
+
+// ## Two recordings against a model
+
+// Here the writes of every kind are mixed, on drafts too, and each reply has to be the model's. The
+// recordings share their tracks' and passages' names, and each track has two pieces.
+table Hearing | rate: Int {
+  g           | 2
+  h           | 3
+}
+
+type Track = quechua | spanish
+type Person = rosa | ana | beto
+type Index = Int where 0 <= it <= 1
+type Sample = Int where 0 <= it <= 3
+
+type Action =
+  | create
+  | put(Track, Index)
+  | publish
+  | seal(name: Index, spoken: Sample, interpreted: Sample)
+  | unseal(name: Index)
+  | clear(name: Index, Person)
+  | revoke(name: Index, Person)
+  | download(Person, Track)
+  | restart
+
+type Steps = List<(Hearing, Action)> where it.size <= 20
+
+type ModelHearing {
+  hearing: Hearing,
+  audio: Map<(Track, Int), Text> = Map(),
+  is_published: Bool = false,
+  seals: Map<Int, ModelSeal> = Map(),
+  version: Int = 0,
+  downloads: Map<(Person, Track), List<Text>> = Map(),
+}
+
+// Each take is different from the others, and from every other piece.
+fn ModelHearing.put(edit self, track: Track, index: Int, take_number: Int) {
+  letter = Char(u8('a' + take_number))
+  piece = "{@hearing.name}{Int(track)}{index}{letter}zz"[..2 * @hearing.rate]
+  reply = put("rosa", "{@hearing.name} {track.name} {index}", piece)
+  expect reply == if @is_published { "ERR published" } else { "OK {index}" }
+  if not @is_published { @audio[(track, index)] = piece }
+}
+
+fn ModelHearing.heard(self, person: Person, track: Track, index: Int) -> Text {
+  var piece = ""
+  for offset in 0..@hearing.rate {
+    sample = (Text(track.name), @hearing.rate * index + offset)
+    is_sealed =
+      @seals.any((_, seal) => seal.samples.has(sample) and not seal.cleared.has(person.name))
+    piece.add(if is_sealed { ".." } else { @audio[(track, index)][2 * offset..2 * offset + 2] })
+  }
+
+  piece
+}
+
+// Repairs this person's earlier download, which begins as the audio with nothing silenced.
+fn ModelHearing.download(edit self, person: Person, track: Track) {
+  place = "{@hearing.name} {track.name}"
+  held = @downloads.get((person, track)) else [0, 1].map(index => @audio[(track, index)])
+  repairs = repair(person.name, place, [(0, held[0]), (1, held[1])])
+  fetched = [0, 1].map(index => get(person.name, "{place} {index}"))
+  if not @is_published {
+    expect repairs == "ERR missing" and fetched == ["ERR missing", "ERR missing"]
+    return
+  }
+
+  heard = [0, 1].map(index => @heard(person, track, index))
+  changed = [0, 1].filter(index => held[index] != heard[index])
+  expect repairs == "OK {@version} {changed.size}{changed.map(index => "\n{index}").join("")}"
+  expect fetched == heard
+  @downloads[(person, track)] = heard
+}
+
+fn ModelHearing.accept(edit self, is_change: Bool) -> Text {
+  if is_change { @version += 1 }
+  "OK {@version}"
+}
+
+// A stretch is two samples long, unless the track ends first.
+fn ModelHearing.seal(edit self, name: Int, spoken: Int, interpreted: Int) {
+  var line = "SEAL {@hearing.name} {name}", samples = Set<(Text, Int)>()
+  for (track, from) in [("quechua", spoken), ("spanish", interpreted)] {
+    to = min(from + 2, 2 * @hearing.rate)
+    line.add(" {track} {from} {to}")
+    for sample in from..to { samples.add((track, sample)) }
+  }
+
+  expected = if interpreted < spoken {
+    "ERR link"
+  } else if @seals.get(name) is some(earlier) {
+    if earlier.samples == samples { "OK {@version}" } else { "ERR exists" }
+  } else {
+    @seals[name] = ModelSeal { samples }
+    @accept(true)
+  }
+
+  expect send("rosa", line) == expected
+}
+
+fn ModelHearing.act(edit self, action: Action, step: Int) {
+  recording = @hearing.name
+  match action {
+    :create => {
+      rate = @hearing.rate
+      expect send("rosa", "CREATE {recording} {rate} {2 * rate} quechua spanish") == "OK 2"
+    }
+    :put(track, index) => @put(track, index, step)
+    :publish => {
+      expect send("rosa", "PUBLISH {recording}") == "OK published"
+      @is_published = true
+    }
+    :seal(name, spoken, interpreted) => @seal(name, spoken, interpreted)
+    :unseal(name) => {
+      expected = if @seals.swap_remove(name) is none { "ERR missing" } else { @accept(true) }
+      expect send("rosa", "UNSEAL {recording} {name}") == expected
+    }
+    :clear(name, person) => {
+      is_new = @seals.get(name)?.cleared.add(person.name)
+      expected = if is_new is some(is_change) { @accept(is_change) } else { "ERR missing" }
+      expect send("rosa", "CLEAR {recording} {name} {person.name}") == expected
+    }
+    :revoke(name, person) => {
+      expected = match @seals.get(name)?.cleared.has(person.name) {
+        none => "ERR missing"
+        some(false) => "ERR person"
+        some(true) => {
+          @seals[name].cleared.swap_remove(person.name)
+          @accept(true)
+        }
+      }
+
+      expect send("rosa", "REVOKE {recording} {name} {person.name}") == expected
+    }
+    :download(person, track) => @download(person, track)
+    :restart => restart_after_power_loss()
+  }
+}
+
+// Returns a whole draft with one seal, so that there's something to lose from the first step.
+fn sealed_draft(hearing: Hearing) -> ModelHearing {
+  var model = ModelHearing { hearing }
+  model.act(:create, 0)
+  for track in Track.all {
+    for index in 0..2 { model.put(track, index, 0) }
+  }
+
+  model.seal(0, Int(hearing), 2)
+  model.act(:clear(0, if hearing is :g { :ana } else { :beto }), 0)
+  model
+}
+
+test "two recordings follow the model through any mix of requests" (steps: Steps) {
+  set_time_limit(120s)
+  with_server(() => {
+    var models = Hearing.all.map(hearing => sealed_draft(hearing))
+    for done, (hearing, action) in steps { models[Int(hearing)].act(action, done + 1) }
+    for edit model in models {
+      model.act(:publish, 0)
+      for person in Person.all {
+        for track in Track.all { model.download(person, track) }
+      }
+    }
   })
 }
