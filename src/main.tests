@@ -154,6 +154,21 @@ test "an upload resumes after a power failure, and can't be published until it's
   })
 }
 
+test "a recording can't be published while any one track lacks its last piece" {
+  short = each("quechua", "spanish", "aymara")
+  with_server(() => {
+    expect send("rosa", "CREATE h 1 2 quechua spanish aymara") == "OK 2"
+    for track in ["quechua", "spanish", "aymara"] {
+      expect put("rosa", "h {track} 0", "Aa") == "OK 0"
+      if track != short { expect put("rosa", "h {track} 1", "Bb") == "OK 1" }
+    }
+
+    expect send("rosa", "PUBLISH h") == "ERR incomplete"
+    expect put("rosa", "h {short} 1", "Bb") == "OK 1"
+    expect send("rosa", "PUBLISH h") == "OK published"
+  })
+}
+
 test "a piece that doesn't fit its place or its digest is rejected" {
   with_server(() => {
     expect send("rosa", "CREATE h 4 6 quechua spanish") == "OK 2"

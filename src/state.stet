@@ -65,6 +65,7 @@ pub State is saved_state.Stored {
 
     if not tx.skips_proof {
       proved require if before.is_valid() { after.is_valid() }
+      proved require if before.has_no_gaps() { after.has_no_gaps() }
     }
   }
 }
@@ -82,7 +83,22 @@ pub spec fn State.is_valid(self) -> Bool {
   }
 }
 
-pub proof fn new_state_is_valid() { claim State {}.is_valid() }
+// A track is stored from its beginning with no piece left out, and a published one reaches its end.
+spec fn State.has_no_gaps(self) -> Bool {
+  every name: Name, track: Name, index: Int {
+    is_due = @recordings.row(name) is some(recording)
+      and recording.is_published
+      and recording.layout.tracks.has(track)
+      and index * recording.layout.rate < recording.layout.length
+    is_passed = any later: Int {
+      index < later and @fingerprints.row((name, track, later)) is not none
+    }
+
+    if index >= 0 and (is_due or is_passed) { @fingerprints.row((name, track, index)) is not none }
+  }
+}
+
+pub proof fn new_state_is_valid() { claim State {}.is_valid() and State {}.has_no_gaps() }
 
 // This is the only way for other modules to change the State. Returns the version of the
 // recording's order afterward.
@@ -188,9 +204,9 @@ fn State.create(edit self, name: Name, layout: Layout) {
 
 fn State.publish(edit self, name: Name) {
   var recording = @recording(name)
-  count = recording.layout.piece_count()
-  if recording.layout.tracks.any(track => @uploaded_count(name, track) < count) {
-    fail Rejection.incomplete
+  last = recording.layout.piece_count() - 1
+  for track in recording.layout.tracks {
+    if not @fingerprints.has((name, track, last)) { fail Rejection.incomplete }
   }
 
   recording.is_published = true
