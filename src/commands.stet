@@ -10,7 +10,7 @@ import ./layout { Span }
 import ./names { Name }
 import ./protocol { Request }
 import ./rejection { Rejection }
-import ./state { database, Write }
+import ./state { database, State, Write }
 
 const recordings_per_page = 100
 
@@ -29,7 +29,16 @@ pub fn run(caller: Caller, request: Request) -> List<u8> {
       and result == piece_reply(version, bytes)
   }
 
-  // Likewise for REPAIR and its list.
+  // Nothing waits once it has been fetched, or a newer seal could be missed.
+  claim after delivery.fetch returned _ { store.read_state never called }
+  claim never uses tasks except [
+    save,
+    store.read_state,
+    store.DiskReads,
+    saved_state.Database.state,
+  ]
+
+  // REPAIR's reply is made from the list that was found for this caller, and from nothing else.
   claim if succeeds and request is :repair(name, track, held) {
     last delivery.find_stale(caller, name, track, held) returned (version, stale)
       and result == repair_reply(version, stale)
@@ -84,6 +93,12 @@ fn carry_out(caller: Caller, name: Name, write: Write) -> List<u8> {
 }
 
 fn save(name: Name, write: Write) -> Int {
+  // This write is applied, and no other. It has been stored by the time this returns.
+  claim before State.apply(_, recording, applied) { recording == name and applied == write }
+  claim if succeeds {
+    State.apply returned _ and saved_state.Database.change returned _
+  }
+
   database.change(rules.no_caller(), (state, _) => {
     claim state.keeps_seals(old state, name, write)
 
