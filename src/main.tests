@@ -619,7 +619,10 @@ test "a malformed line closes the connection, and the lines after it aren't run"
     "CREATE h 4 10 a b c d e f g h i j k l m n o p q",
     "PUT h quechua 0 384001 {digest_of("")}",
     "PUT h quechua 0 2 abcd",
+    "PUT h quechua 0 2 {"g".repeat(64)}",
     "SEAL h p quechua 1 3",
+    "SEAL h p quechua 1 1099511627777 spanish 4 5",
+    "SEAL h p quechua 1 3 spanish 1099511627777 1099511627778",
     "SEAL h p quechua 3 3 spanish 4 5",
     "SEAL h p quechua 1 3 spanish 5 4",
     "REPAIR h quechua 3601",
@@ -633,6 +636,14 @@ test "a malformed line closes the connection, and the lines after it aren't run"
     expect reply.is_closed()
     reconnect()
     expect send("rosa", "INFO h") == "ERR missing"
+  })
+}
+
+test "a line that isn't UTF-8 is malformed" {
+  with_server(() => {
+    reply = write_bytes("rosa", concat(["CREATE ", [0xf1], " 4 10 quechua\n"]), 10s)
+    expect reply.bytes() == "ERR bad\n"
+    expect reply.is_closed()
   })
 }
 
