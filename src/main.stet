@@ -25,9 +25,10 @@ claim never uses saved_state.Store except [
   saved_state.Database.attend,
 ]
 
-// Audio is read only for a GET or a REPAIR, and only a signed-in caller's requests are run.
+// Audio is read only for a GET or a REPAIR, and nothing is saved or run but a caller's request.
 claim never uses state.State.piece except [delivery.fetch, delivery.find_stale]
 claim never uses state.State.fingerprint except [delivery.find_stale]
+claim never uses commands.save except [commands.run]
 claim never uses commands.run except [talk.respond]
 
 data Options is cli.Cli {

@@ -29,7 +29,10 @@ pub fn handle_connection(edit connection: listener.Connection) {
 
   // A reply is on its way before the next request is read.
   claim before respond(_, _) {
-    after respond returned _ { listener.Connection.flush called }
+    after respond returned _ {
+      listener.Connection.send called
+        and after listener.Connection.send returned _ { listener.Connection.flush called }
+    }
   }
 
   token = sign_in(edit connection) else return
