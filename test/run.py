@@ -5,6 +5,7 @@ The test runner sets PROGRAM and PORT, and starts this in an empty folder.
 """
 import os
 import random
+import resource
 import socket
 import subprocess
 import time
@@ -13,6 +14,7 @@ from hashlib import sha256
 
 PORT = int(os.environ["PORT"])
 ROLES = {"rosa": 2, "ana": 1, "beto": 1}
+FEW_FILES = 256  # With this many file descriptors, the server has room for 160 connections.
 
 
 def write_tokens(people):
@@ -21,12 +23,22 @@ def write_tokens(people):
     os.replace("tokens.new", "tokens")
 
 
-def start_server():
+def start_server(max_files=None):
+    def limit_files():
+        if max_files:
+            resource.setrlimit(resource.RLIMIT_NOFILE, (max_files, max_files))
+
     command = [os.environ["PROGRAM"], "--listen", f"127.0.0.1:{PORT}", "--tokens", "tokens"]
     with open("server.log", "a") as log:
-        server = subprocess.Popen(command, stdout=subprocess.PIPE, stderr=log)
+        server = subprocess.Popen(
+            command, stdout=subprocess.PIPE, stderr=log, preexec_fn=limit_files
+        )
     assert server.stdout.readline().startswith(b"listening"), open("server.log").read()
     return server
+
+
+class Busy(Exception):
+    """The server had no room for a connection."""
 
 
 class Client:
@@ -39,8 +51,15 @@ class Client:
         """Returns the words after OK."""
         self.socket.sendall(f"{line}\n".encode() + body)
         reply = self.replies.readline().decode().split()
+        if reply == ["ERR", "busy"]:
+            self.close()
+            raise Busy(line)
         assert reply[:1] == ["OK"], f"{line} gave {reply}"
         return reply[1:]
+
+    def close(self):
+        self.replies.close()
+        self.socket.close()
 
     def upload(self, recording, rate, tracks):
         length = len(next(iter(tracks.values()))) // 2
@@ -126,6 +145,23 @@ def check_withdrawn_token():
     raise AssertionError("a withdrawn token still works")
 
 
+def connect_until_busy(person):
+    clients = []
+    for _ in range(FEW_FILES):
+        try:
+            clients.append(Client(person))
+        except Busy:
+            return clients
+    raise AssertionError("the server never filled up")
+
+
+def check_one_person_takes_all_they_can():
+    clients = connect_until_busy("ana")
+    Client("rosa").ask("SEAL wide urgent t1 0 192000 t2 0 192000")
+    assert clients[0].get("wide", "t1", 0) == bytes(384_000)
+    Client("beto").ask("INFO wide")
+
+
 def main():
     write_tokens(ROLES)
     rng = random.Random(1)
@@ -142,6 +178,10 @@ def main():
 
         server.terminate()
         assert server.wait(timeout=30) == 0
+
+        write_tokens(ROLES)
+        server = start_server(FEW_FILES)
+        check_one_person_takes_all_they_can()
     finally:
         server.kill()
 
