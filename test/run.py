@@ -13,7 +13,8 @@ from concurrent.futures import ThreadPoolExecutor
 from hashlib import sha256
 
 PORT = int(os.environ["PORT"])
-ROLES = {"rosa": 2, "ana": 1, "beto": 1}
+CROWD = [f"person{number}" for number in range(200)]
+ROLES = {"rosa": 2, "ana": 1, "beto": 1} | {person: 1 for person in CROWD}
 FEW_FILES = 256  # With this many file descriptors, the server has room for 160 connections.
 
 
@@ -162,6 +163,44 @@ def check_one_person_takes_all_they_can():
     Client("beto").ask("INFO wide")
 
 
+def room_for(person):
+    clients = connect_until_busy(person)
+    for client in clients:
+        client.close()
+    return len(clients)
+
+
+def wait_for_room(count):
+    for _ in range(300):
+        if room_for("ana") == count:
+            return
+        time.sleep(0.1)
+    raise AssertionError("connections that have ended still take up room")
+
+
+def check_crowds(rng):
+    """Whoever takes all the room they can, and whatever they do with it, a clerk can still seal."""
+    room = room_for("ana")
+    assert room >= 64
+    idle, unfinished, unread = b"", b"REPAIR wide t0 2\n", b"GET wide t0 0\n" * 20
+    for size in [1, 2, 3, rng.randrange(4, 20), rng.randrange(20, 160), 200]:
+        wait_for_room(room)
+        with ThreadPoolExecutor(8) as pool:
+            clients = sum(pool.map(connect_until_busy, rng.sample(CROWD, size)), [])
+        for client in clients:
+            client.socket.sendall(rng.choice([idle, unfinished, unread]))
+
+        clients.append(Client("rosa"))
+        clients[-1].ask(f"SEAL wide crowd{size} t3 0 1 t4 0 1")
+        if size <= 3:
+            clients.append(Client("beto"))  # A few people can't shut another interpreter out.
+
+        for client in clients:
+            client.socket.sendall(rng.choice([b"", b"nonsense\n", b"x" * 5_000]))
+            client.close()
+    wait_for_room(room)
+
+
 def main():
     write_tokens(ROLES)
     rng = random.Random(1)
@@ -182,6 +221,11 @@ def main():
         write_tokens(ROLES)
         server = start_server(FEW_FILES)
         check_one_person_takes_all_they_can()
+
+        server.kill()
+        server.wait()
+        server = start_server(FEW_FILES)
+        check_crowds(rng)
     finally:
         server.kill()
 
