@@ -16,6 +16,7 @@
 5. A seal or a piece that the server confirmed is still there after a crash.
 6. Nobody hears a recording before a clerk publishes it, and after that its audio never changes.
 7. A seal lasts until a clerk lifts that very seal, whatever else is done to the recording.
+8. However many connections interpreters open and keep, a clerk can still sign in and seal.
 
 ## Other rules
 - A seal applies to every piece that's built after it's confirmed, even for a request that was already queued. A piece that was already on its way is finished, and REPAIR lists it. The server can't make anyone delete a copy.
@@ -30,4 +31,5 @@
 - A track is uploaded in order, and a draft's pieces can be replaced. A recording can't be deleted, even as a draft.
 - REPAIR answers under the order as it was when it began, and gives that version. A seal that's confirmed meanwhile shows in the next one.
 - REPAIR also lists a piece that was damaged or cut short on the caller's side.
+- Room for a connection is decided when it signs in, by the role that its token has then. Clerks share the room too, so one with many connections may be refused another.
 - A connection is closed after five idle minutes, or a minute's silence partway through a request.

@@ -10,6 +10,7 @@ import server/config
 import server/listener
 import server/saved_state
 import server/saved_state_disk
+import ./seats { Seating, Seats }
 import ./secrecy
 import ./state { database }
 import ./talk
@@ -58,6 +59,7 @@ fn main() {
   data: Path = options.data?.path() else "data"
   var tokens = config.LiveTokensState.new(config.tokens_from_file(options.tokens.path()))
   with config.LiveTokens = edit tokens,
+      Seats = Seating(talk.options.effective_max_connections()),
       saved_state.Store = saved_state_disk.open_in(database, data) {
     database.upkeep().run(() => run_listener(options))
   }

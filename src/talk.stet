@@ -2,11 +2,12 @@
 import error
 import net
 import server/listener
-import ./access
+import ./access { Caller }
 import ./commands
 import ./layout { max_piece_size }
 import ./protocol
 import ./rejection { Rejection }
+import ./seats { Seats }
 
 pub const options: listener.Options = listener.Options {
   files_per_connection: 0,
@@ -18,7 +19,9 @@ pub const options: listener.Options = listener.Options {
 
 pub fn handle_connection(edit connection: listener.Connection) {
   // Each request is made with the token that this connection signed in with.
-  claim before respond(_, given) { last sign_in returned some(accepted) and accepted == given }
+  claim before respond(_, given) {
+    last sign_in returned some((accepted, _)) and accepted == given
+  }
 
   // Once the caller has signed in, all that's sent is an error or the latest request's reply.
   claim before listener.Connection.send(_, bytes) {
@@ -35,7 +38,10 @@ pub fn handle_connection(edit connection: listener.Connection) {
     }
   }
 
-  token = sign_in(edit connection) else return
+  (token, caller) = sign_in(edit connection) else return connection.send("ERR token\n")
+  _seat = Seats.take_seat(caller) else return connection.send("ERR busy\n")
+  connection.send("OK {caller.name} {caller.role.name}\n")
+
   loop {
     connection.mark_idle()  // A shutdown doesn't wait for a connection that is between requests.
     reply = respond(edit connection, token) catch e {
@@ -58,17 +64,12 @@ pub fn handle_connection(edit connection: listener.Connection) {
   }
 }
 
-// Answers the connection's first line, and returns its token if that's valid.
-fn sign_in(edit connection: listener.Connection) -> Text? {
+// Reads the connection's first line, and returns its token and the token's owner if it's valid.
+fn sign_in(edit connection: listener.Connection) -> (Text, Caller)? {
   connection.mark_idle()
-  if protocol.read_sign_in(edit connection) is some(token)
-      and access.identify(connection.socket, token) is some(caller) {
-    connection.send("OK {caller.name} {caller.role.name}\n")
-    return token
-  }
-
-  connection.send("ERR token\n")
-  none
+  token = try protocol.read_sign_in(edit connection)
+  caller = try access.identify(connection.socket, token)
+  (token, caller)
 }
 
 fn respond(edit connection: listener.Connection, token: Str) -> List<u8> {
