@@ -101,6 +101,7 @@ fn save(name: Name, write: Write) -> Int {
 
   database.change(rules.no_caller(), (state, _) => {
     claim state.keeps_seals(old state, name, write)
+    claim if succeeds { state.has_applied(old state, name, write, result) }
 
     state.apply(name, write)
   })

@@ -1,4 +1,5 @@
 // The stored data, and the rules that every change to it has to follow.
+import sha256
 import server/saved_state
 import server/store
 import ./layout { Layout }
@@ -104,6 +105,7 @@ pub proof fn new_state_is_valid() { claim State {}.is_valid() and State {}.has_n
 // recording's order afterward.
 pub fn State.apply(edit self, name: Name, write: Write) -> Int {
   claim @keeps_seals(old self, name, write)
+  claim if succeeds { @has_applied(old self, name, write, result) }
 
   // An accepted amendment is in the stored order, and nothing else changes any order.
   claim every recording: Name, passage: Text {
@@ -148,6 +150,20 @@ spec fn State.is_published(self, name: Name) -> Bool { @recordings.row(name)?.is
 
 spec fn State.seal_of(self, recording: Name, passage: Str) -> Seal? {
   (try @recordings.row(recording)).order.value.seals.get(passage)
+}
+
+// What a clerk may rely on once a write has been confirmed with this version.
+pub spec fn State.has_applied(self, before: State, name: Name, write: Write, version: Int) -> Bool {
+  recording = @recordings.row(name) else return false
+  recording.version == version and match write {
+    :create(layout) => recording.layout == layout
+    :put(track, index, digest, bytes) => digest == sha256.sha256(bytes)
+      and @pieces.row((name, track, index)) is some(piece)
+      and piece.recorded() == bytes
+    :publish => recording.is_published
+    :amend(amendment) =>
+      amendment.turns(before.seal_of(name, amendment.name()), @seal_of(name, amendment.name()))
+  }
 }
 
 // **A seal lasts.** It stays where it is until that very seal is lifted, and nobody is cleared for
