@@ -647,6 +647,16 @@ test "a line that isn't UTF-8 is malformed" {
   })
 }
 
+test "a connection is closed after a minute's silence in a request, or five between requests" {
+  unfinished = each("INF", "REPAIR h quechua 2\n", "PUT h quechua 0 8 {digest_of("")}\n")
+  with_server(() => {
+    expect not write_bytes("rosa", unfinished, 55s).is_closed()
+    expect write_bytes("rosa", "", 10s).is_closed()
+    expect not write_bytes("ana", "", 220s).is_closed()
+    expect write_bytes("ana", "", 30s).is_closed()
+  })
+}
+
 test "a shutdown doesn't wait for an idle client" {
   with_server(() => {
     expect send("rosa", "INFO h") == "ERR missing"
@@ -696,6 +706,40 @@ test "a seal that can't be saved isn't confirmed, and can be sent again" {
     reconnect()
     expect send("rosa", "SEAL h p quechua 8 9 spanish 9 10") == "OK 1"
     expect get("ana", "h quechua 2") == "..Jj"
+  })
+}
+
+test "an UNSEAL that failed can't come back after a crash and undo a later SEAL" {
+  with_server(() => {
+    publish_hearing()
+    expect send("rosa", "SEAL h p quechua 8 9 spanish 9 10") == "OK 1"
+    expect send("desk", "AUTH {token_of("rosa")}") == "OK rosa clerk"
+    reply = simulate(() => {
+      _ = send("rosa", "UNSEAL h p")
+      send("desk", "SEAL h p quechua 8 9 spanish 9 10")
+    })
+
+    restart_after_power_loss()
+    if reply.starts_with("OK ") { expect get("ana", "h quechua 2") == "..Jj" }
+  })
+}
+
+// A clerk takes either answer to mean that the first one was saved.
+test "a repeated amendment isn't answered until the first one is on the disk" {
+  (line, answer) =
+    each(("SEAL h q quechua 0 1 spanish 0 1", "OK 3\n"), ("REVOKE h p ana", "ERR person\n"))
+  with_server(() => {
+    publish_hearing()
+    expect send("rosa", "SEAL h p quechua 8 9 spanish 9 10") == "OK 1"
+    expect send("rosa", "CLEAR h p ana") == "OK 2"
+    expect send("desk", "AUTH {token_of("rosa")}") == "OK rosa clerk"
+
+    set_disk_fault(:slow(3s))
+    for connection in ["rosa", "desk"] {
+      expect write_bytes(connection, "{line}\n", 1s).bytes().is_empty()
+    }
+
+    expect write_bytes("desk", "", 30s).bytes() == answer
   })
 }
 
