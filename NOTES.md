@@ -7,6 +7,11 @@
 - **Should a broken tokens file shut everyone out?** Here the last good one stays in force, so a typo doesn't stop the court's work. But a token that was withdrawn in the same edit still works until the file is mended, and only the log says so.
 - **Can a passage be sealed without its interpretation?** Here it can't: one command names both, so there's no moment at which only one is sealed. For words that were never interpreted, link a single sample of the other track.
 - **Does a seal cover other microphones?** It covers just the two stretches that the clerk names. If the words can be heard on another track too, that takes another seal.
+- **Should a recording with one track be refused?** Here it can be published, but a seal needs two tracks, so none of it can ever be sealed. Upload a silent second track with it.
+- **Should a published recording be removable?** Here it isn't, and nor is a draft. One that was published by mistake can only be sealed from end to end. If uploads fill the disk, SEAL and REVOKE get `ERR down` while GET goes on.
+- **Should a clearance end when its person leaves the tokens file?** Here it belongs to the name, so whoever is given that name next hears the passage. Revoke it first.
+- **Should the court keep a record of who was cleared?** Here the log says only which clerk amended which recording. A clerk can clear themselves, listen and revoke it, and nothing shows for which passage.
+- **Should a seal cut off pieces that are already on their way?** Here they arrive, and REPAIR lists them. For a caller who asks ahead and reads slowly, that's whatever the network holds, which was 25 seconds of audio in one trial. The alternative is to reset their connection.
 
 ## Rules that must always hold
 1. Once a passage is sealed, neither it nor its linked interpretation is sent to someone who isn't cleared for it.
@@ -19,16 +24,16 @@
 8. However many connections interpreters open and keep, a clerk can still sign in and seal.
 
 ## Other rules
-- A seal applies to every piece that's built after it's confirmed, even for a request that was already queued. A piece that was already on its way is finished, and REPAIR lists it. The server can't make anyone delete a copy.
+- A seal applies to every piece that's built after it's confirmed, even for a request that was already queued. The server can't make anyone delete a copy.
 - An interpretation has to be on another track, and can't begin before its passage does. It may overlap it, or come any time later.
 - Where seals overlap, a person has to be cleared for all of them to hear the overlap.
 - A seal can't be moved. Seal the new stretches under another name, and then lift the old one. Lifting a seal forgets who was cleared for it.
 - An amendment that changes nothing keeps the version.
-- Only someone in the tokens file can be cleared. A clearance belongs to the name, so don't give a name to a second person.
+- Only someone in the tokens file can be cleared.
 - A name that's listed with both the roles 1 and 2 is an interpreter. If it's listed with 2 and some other number, only the token on the line with 2 is a clerk's.
 - Names are compared byte for byte, so case and accents matter.
 - A draft is `missing` to an interpreter, and to anyone's GET or REPAIR.
-- A track is uploaded in order, and a draft's pieces can be replaced. A recording can't be deleted, even as a draft.
+- A track is uploaded in order, and a draft's pieces can be replaced.
 - REPAIR answers under the order as it was when it began, and gives that version. A seal that's confirmed meanwhile shows in the next one.
 - REPAIR also lists a piece that was damaged or cut short on the caller's side.
 - Room for a connection is decided when it signs in, by the role that its token has then. Clerks share the room too, so one with many connections may be refused another.
