@@ -35,6 +35,18 @@ fn sign_in(person: Str) {
   expect send(person, "AUTH {token_of(person)}").starts_with("OK {person} ")
 }
 
+// Signs in on a new connection, and returns the reply.
+fn authenticate(person: Str) -> Text {
+  close(person)
+  send(person, "AUTH {token_of(person)}")
+}
+
+// Replaces or removes the tokens file, and waits for as long as that may take to have an effect.
+fn change_tokens(contents: Text?) {
+  if contents is some(text) { write_file("tokens", text) } else { remove_file("tokens") }
+  wait(2s)
+}
+
 // Gives everyone a new connection.
 fn reconnect() {
   for (person, _) in roles {
@@ -53,6 +65,12 @@ fn restart_after_power_loss() {
 // there wasn't one.
 fn send(connection: Str, line: Str) -> Text {
   write_bytes(connection, "{line}\n", 10s).bytes().utf8_lossy().trim_end()
+}
+
+fn expect_hang_up(connection: Str, line: Str, error: Str) {
+  reply = write_bytes(connection, "{line}\n", 10s)
+  expect reply.bytes().utf8_lossy() == "{error}\n"
+  expect reply.is_closed()
 }
 
 fn digest_of(bytes: [u8]) -> Text { codec.hex(sha256.sha256(bytes)) }
@@ -78,6 +96,19 @@ fn upload_hearing() {
 fn publish_hearing() {
   upload_hearing()
   expect send("rosa", "PUBLISH h") == "OK published"
+}
+
+// README.md's example, which leaves `witness` sealed at version 1.
+fn publish_demo() {
+  expect send("rosa", "CREATE demo 2 4 quechua spanish") == "OK 2"
+  for (track, pieces) in [("quechua", ["AaBb", "CcDd"]), ("spanish", ["EeFf", "GgHh"])] {
+    for index, piece in pieces {
+      expect put("rosa", "demo {track} {index}", piece) == "OK {index}"
+    }
+  }
+
+  expect send("rosa", "PUBLISH demo") == "OK published"
+  expect send("rosa", "SEAL demo witness quechua 0 1 spanish 2 3") == "OK 1"
 }
 
 // Fetches a piece and checks its size and digest. Returns its bytes with a dot for each zero, or
@@ -598,6 +629,40 @@ test "SIGHUP withdraws every token if the file has only a comment, but not if it
     reload_config([("tokens", "# Nobody.\n")])
     wait(3s)
     for (person, _) in roles { expect send(person, "LIST") == "ERR token" }
+  })
+}
+
+test "a bad line in the tokens file stops everyone until it's mended" {
+  with_server(() => {
+    publish_demo()
+    since = checkpoint()
+    change_tokens(tokens_file([("rosa", 2)]) + "beto 1\n")
+    expect_hang_up("ana", "GET demo quechua 1", "ERR down")
+    expect_hang_up("rosa", "UNSEAL demo witness", "ERR down")
+    for person in ["ana", "rosa"] {
+      expect_hang_up("new-{person}", "AUTH {token_of(person)}", "ERR down")
+    }
+
+    expect since.was_logged("line 2")
+
+    change_tokens(tokens_file([("rosa", 2)]))
+    expect authenticate("ana") == "ERR token"
+    expect authenticate("rosa") == "OK rosa clerk"
+    expect send("rosa", "ORDER demo") == "OK 1 1\nwitness quechua 0 1 spanish 2 3"
+  })
+}
+
+test "a missing or empty tokens file stops everyone, and one with only comments lists nobody" {
+  with_server(() => {
+    change_tokens(none)
+    expect authenticate("rosa") == "ERR down"
+    change_tokens("")
+    expect authenticate("rosa") == "ERR down"
+    change_tokens("# nobody\n")
+    expect authenticate("rosa") == "ERR token"
+    change_tokens(tokens_file([("rosa", 2), ("ana", 1)]))
+    expect authenticate("rosa") == "OK rosa clerk"
+    expect authenticate("ana") == "OK ana interpreter"
   })
 }
 
