@@ -4,8 +4,8 @@ import sha256
 import sim
 import tasks
 import server/scenarios {
-  checkpoint, close, power_loss, reload_config, remove_file, send_sigterm, set_disk_fault, start,
-  wait, write_bytes, write_bytes_until, write_file,
+  checkpoint, close, power_loss, read_file_bytes, reload_config, remove_file, send_sigterm,
+  set_disk_fault, start, wait, write_bytes, write_bytes_until, write_file,
 }
 
 with scenarios
@@ -663,6 +663,85 @@ test "a missing or empty tokens file stops everyone, and one with only comments 
     change_tokens(tokens_file([("rosa", 2), ("ana", 1)]))
     expect authenticate("rosa") == "OK rosa clerk"
     expect authenticate("ana") == "OK ana interpreter"
+  })
+}
+
+// ## The tokens file against a model
+
+// What may be wrong with the file. Each is something that the server refuses to start with.
+type Flaw = missing | empty | no_token | no_role | extra_word | repeated_token | cut_off | not_utf8
+
+type ListedRole = Int where 1 <= it <= 2
+
+// A version of the file, with each person's role if they have a line.
+type TokensEdit {
+  rosa: ListedRole?,
+  ana: ListedRole?,
+  flaw: Flaw?,
+  pause_ms: u8,  // This moves the edit around in the server's cycle of checks.
+}
+
+type TokensEdits = List<TokensEdit> where it.size <= 6
+
+fn TokensEdit.entries(self) -> List<(Str, Int?)> { [("rosa", @rosa), ("ana", @ana)] }
+
+fn TokensEdit.apply(self) {
+  good = "# The court's people.\n"
+    + tokens_file(@entries().filter_map(((person, role)) => some((person, try role))))
+  token = token_of("ciro")
+  match @flaw {
+    none => write_file("tokens", good)
+    some(:missing) => if read_file_bytes("tokens") is not none { remove_file("tokens") }
+    some(:empty) => write_file("tokens", "")
+    some(:no_token) => write_file("tokens", good + "ciro 1\n")
+    some(:no_role) => write_file("tokens", "ciro {token}\n" + good)
+    some(:extra_word) => write_file("tokens", good + "ciro 1 {token} clerk\n")
+    some(:repeated_token) => write_file("tokens", good + "ciro 1 {token}\ndora 1 {token}\n")
+    some(:cut_off) => write_file("tokens", good + "ciro 1 {token[..8]}")
+    some(:not_utf8) => write_file("tokens", concat([good, [0xf1], " 1 {token}\n"]))
+  }
+}
+
+// The answer to AUTH depends on the file as it is now, and on nothing that came before.
+fn TokensEdit.answer(self, person: Str, role: Int?) -> Text {
+  if @flaw is not none { return "ERR down" }
+  match role {
+    some(1) => "OK {person} interpreter"
+    some(2) => "OK {person} clerk"
+    else => "ERR token"
+  }
+}
+
+test "two seconds after any edit, just those whom a good tokens file lists are served" (
+  edits: TokensEdits,
+) {
+  set_time_limit(120s)
+  with_server(() => {
+    publish_demo()
+    expect send("rosa", "CLEAR demo witness ana") == "OK 2"
+    since = checkpoint()
+    var connected = Set.of<Text>(["rosa", "ana"])
+    for change in edits {
+      wait(Duration.from_ms(4 * Int(change.pause_ms)))
+      change.apply()
+      wait(2s)
+      for (person, role) in change.entries() {
+        answer = change.answer(person, role)
+        is_served = answer.starts_with("OK ")
+        if connected.has(person) and is_served { expect send(person, "LIST") == "OK 1\ndemo" }
+        if connected.has(person) and not is_served {
+          expect_hang_up(person, "REVOKE demo witness ana", answer)
+        }
+
+        expect authenticate(person) == answer
+        if is_served { connected.add(person) } else { connected.swap_remove(person) }
+      }
+    }
+
+    change_tokens(tokens_file(roles))
+    reconnect()
+    expect send("rosa", "ORDER demo") == "OK 2 1\nwitness quechua 0 1 spanish 2 3 ana"
+    expect not since.was_logged("0123")  // Every token has this in it, even the one that's cut off.
   })
 }
 
