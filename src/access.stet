@@ -5,7 +5,9 @@ import server/auth_throttle
 import server/config
 import server/credentials
 import ./protocol { Request }
+import ./rejection { Rejection }
 import ./state { Recording }
+import ./tokens_file { Readings }
 
 // The roles as they're written in the tokens file. Any other number is an interpreter too.
 const interpreter_role = 1
@@ -19,21 +21,21 @@ pub type Caller { pub readonly name: Text, pub readonly role: Role }
 // Ask again for each request, since a token can be withdrawn while its connection is open.
 pub fn identify(socket: net.Conn, token: Str) -> Caller? {
   // The caller is the token's owner, in the tokens that are in force now.
-  claim if result is some(caller) {
-    last config.LiveTokens.tokens returned live
+  claim if succeeds and result is some(caller) {
+    last tokens_file.current returned live
       and last auth_throttle.verify_token_text(_, token, used) returned :valid(owner)
       and identical(used, live.value)
       and owner == caller.name
   }
 
   // A clerk's own token has the role 2, and their name isn't also listed with the role 1.
-  claim if result is some(caller) and caller.role is :clerk {
+  claim if succeeds and result is some(caller) and caller.role is :clerk {
     last listed_role(token) returned some(2)
       and last config.Tokens.names_with(_, 1) returned interpreters
       and not interpreters.has(caller.name)
   }
 
-  tokens = config.LiveTokens.tokens()
+  tokens = tokens_file.current()
   :valid(name) = auth_throttle.verify_token_text(socket, token, tokens.value) else return none
   is_clerk = listed_role(token, tokens.value) == some(clerk_role)
     and not tokens.names_with(interpreter_role).has(name)
@@ -47,7 +49,11 @@ fn listed_role(token: Str, tokens: config.Tokens) -> Int? {
   owner.role
 }
 
-pub fn has_token(person: Str) -> Bool { config.LiveTokens.tokens().has(person) }
+// This doesn't wait for a new reading, since `identify` has just done so for the same request.
+pub fn has_token(person: Str) -> Bool {
+  tokens = Readings.latest().tokens else fail Rejection.down
+  tokens.has(person)
+}
 
 pub fn Caller.may_make(self, request: Request) -> Bool {
   match request {

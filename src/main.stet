@@ -14,6 +14,7 @@ import ./seats { Seating, Seats }
 import ./secrecy
 import ./state { database }
 import ./talk
+import ./tokens_file { LatestReading, Readings }
 import ./commands
 import ./delivery
 
@@ -32,6 +33,9 @@ claim never uses state.State.fingerprint except [delivery.find_stale]
 claim never uses commands.save except [commands.run]
 claim never uses commands.run except [talk.respond]
 
+// The only tokens are those that were last read from the file.
+claim never uses Readings.record except [tokens_file.read_again]
+
 data Options is cli.Cli {
   listen: net.Address,  // where clients connect
   tokens: cli.File,     // who may sign in, with a line of `NAME ROLE TOKEN` for each
@@ -46,7 +50,7 @@ fn run_listener(options: Options) {
     port => Console.line("listening on {options.listen.line_with_port(port)}"),
     connection => talk.handle_connection(edit connection),
     talk.send_goodbye,
-    background: () => config.reload_tokens(options.tokens.path(), 1s),
+    background: () => tokens_file.follow(options.tokens.path()),
   )
   if not has_listened { tasks.quit(1) }
 }
@@ -57,8 +61,8 @@ fn main() {
   system.private_file_modes()  // so that this machine's other users can't read the recordings
   options = cli.read<Options>("hearings")
   data: Path = options.data?.path() else "data"
-  var tokens = config.LiveTokensState.new(config.tokens_from_file(options.tokens.path()))
-  with config.LiveTokens = edit tokens,
+  _ = config.tokens_from_file(options.tokens.path())  // It doesn't start with a bad file.
+  with Readings = LatestReading(),
       Seats = Seating(talk.options.effective_max_connections()),
       saved_state.Store = saved_state_disk.open_in(database, data) {
     database.upkeep().run(() => run_listener(options))

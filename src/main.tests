@@ -602,33 +602,58 @@ test "a change to the tokens file reaches connections that are already open" {
   })
 }
 
-test "a tokens file that can't be used is logged, and the last good one stays until it's mended" {
+test "a tokens file that can't be used is logged once, and so is its mending" {
   without_ana = tokens_file([("rosa", 2), ("beto", 1)])
-  contents: Text? = each(none, "", "# Nobody.\n", without_ana + "ciro clerk {token_of("ciro")}\n")
+  (contents, problem): (Text?, Str) = each(
+    (none, "missing"),
+    ("", "empty"),
+    (without_ana + "ciro clerk {token_of("ciro")}\n", "line 3"),
+  )
   with_server(() => {
     wait(3s)
-    since = checkpoint()
-    if contents is some(text) { write_file("tokens", text) } else { remove_file("tokens") }
-    wait(3s)
-    expect send("ana", "LIST") == "OK 0"
-    expect since.was_logged("reload: failed")
+    broken = checkpoint()
+    change_tokens(contents)
+    expect send("ana", "LIST") == "ERR down"
+    wait(10s)
+    expect broken.log_lines() is [line]
+      and line.contains("reload: failed")
+      and line.contains(problem)
 
-    write_file("tokens", without_ana)
-    wait(3s)
-    expect send("ana", "LIST") == "ERR token"
+    mended = checkpoint()
+    change_tokens(without_ana)
+    expect authenticate("ana") == "ERR token"
     expect send("beto", "LIST") == "OK 0"
+    wait(10s)
+    expect mended.log_lines() == ["reload: done"]
   })
 }
 
-test "SIGHUP withdraws every token if the file has only a comment, but not if it's empty" {
+test "a short token is warned of once for each version of the file" {
   with_server(() => {
-    reload_config([("tokens", "")])
-    wait(3s)
-    expect send("rosa", "LIST") == "OK 0"
+    for token in ["short", "shorter"] {
+      since = checkpoint()
+      change_tokens("rosa 2 {token}\n")
+      wait(10s)
+      expect since.log_lines().count(line => line.contains("can be guessed")) == 1
+    }
+  })
+}
 
-    reload_config([("tokens", "# Nobody.\n")])
-    wait(3s)
-    for (person, _) in roles { expect send(person, "LIST") == "ERR token" }
+test "SIGHUP has the tokens file read at once" {
+  (contents, answer) = each(("", "ERR down"), ("# Nobody.\n", "ERR token"))
+  with_server(() => {
+    reload_config([("tokens", contents)])
+    for (person, _) in roles { expect send(person, "LIST") == answer }
+  })
+}
+
+test "the server doesn't start with a tokens file that can't be used" {
+  with_server(() => {
+    send_sigterm()
+    write_file("tokens", "beto 1\n")
+    since = checkpoint()
+    start([])
+    expect since.exit_codes() == [2]
   })
 }
 

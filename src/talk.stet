@@ -38,7 +38,11 @@ pub fn handle_connection(edit connection: listener.Connection) {
     }
   }
 
-  (token, caller) = sign_in(edit connection) else return connection.send("ERR token\n")
+  signed_in = sign_in(edit connection) catch Rejection(reason) {
+    return connection.send("ERR {reason.name}\n")
+  }
+
+  (token, caller) = signed_in else return connection.send("ERR token\n")
   _seat = Seats.take_seat(caller) else return connection.send("ERR busy\n")
   connection.send("OK {caller.name} {caller.role.name}\n")
 
@@ -49,6 +53,7 @@ pub fn handle_connection(edit connection: listener.Connection) {
         // After a bad line there's no telling where the next request begins.
         Rejection(:bad) => return connection.send("ERR bad\n")
         Rejection(:token) => return connection.send("ERR token\n")
+        Rejection(:down) => return connection.send("ERR down\n")
         Rejection(reason) => concat(["ERR {reason.name}\n"])
         listener.EndReason(reason) => fail reason
         error.Error(failure) => {

@@ -6,10 +6,12 @@ The test runner sets PROGRAM and PORT, and starts this in an empty folder.
 import os
 import random
 import resource
+import signal
 import socket
 import subprocess
 import time
 from concurrent.futures import ThreadPoolExecutor
+from functools import partial
 from hashlib import sha256
 
 PORT = int(os.environ["PORT"])
@@ -57,6 +59,9 @@ class Client:
             raise Busy(line)
         assert reply[:1] == ["OK"], f"{line} gave {reply}"
         return reply[1:]
+
+    def send(self, line):
+        self.socket.sendall(f"{line}\n".encode())
 
     def close(self):
         self.replies.close()
@@ -146,6 +151,43 @@ def check_withdrawn_token():
     raise AssertionError("a withdrawn token still works")
 
 
+def replace_tokens_with(make):
+    make("tokens.new")
+    os.replace("tokens.new", "tokens")
+
+
+def check_unreadable_tokens_files():
+    """A pipe that nobody writes to never answers, and a link may lead to a folder or to nothing."""
+    for make in [os.mkfifo, partial(os.symlink, "."), partial(os.symlink, "nowhere")]:
+        client = Client("rosa")
+        replace_tokens_with(make)
+        time.sleep(2)
+        client.send("UNSEAL long p0")
+        assert client.replies.read() == b"ERR down\n"
+        write_tokens(ROLES)
+        time.sleep(2)
+    assert Client("rosa").ask("INFO long")[0] == "2000"
+    assert "0123456789abcdef" not in open("server.log").read()
+
+
+def check_edit_during_a_stall(server):
+    """The edit keeps the file's size and time, and the server wakes with requests waiting."""
+    withdrawn, listed = Client("ana"), Client("beto")
+    server.send_signal(signal.SIGSTOP)
+    stat = os.stat("tokens")
+    with open("tokens", "r+") as tokens:
+        edited = tokens.read().replace("ana 1 ana-0", "ana 1 ana-9")
+        tokens.seek(0)
+        tokens.write(edited)
+    os.utime("tokens", ns=(stat.st_atime_ns, stat.st_mtime_ns))
+    time.sleep(2)
+    for client in [withdrawn, listed]:
+        client.send("INFO long")
+    server.send_signal(signal.SIGCONT)
+    assert withdrawn.replies.readline() == b"ERR token\n"
+    assert listed.replies.readline().startswith(b"OK ")
+
+
 def connect_until_busy(person):
     clients = []
     for _ in range(FEW_FILES):
@@ -214,6 +256,8 @@ def main():
         server = start_server()
         check_repair(before, after)
         check_withdrawn_token()
+        check_unreadable_tokens_files()
+        check_edit_during_a_stall(server)
 
         server.terminate()
         assert server.wait(timeout=30) == 0
