@@ -560,6 +560,24 @@ test "only the role 2 makes a clerk, and any other signs in as an interpreter" {
   })
 }
 
+test "the role 0 shuts someone out, and their clearance is there when they come back" {
+  with_server(() => {
+    publish_demo()
+    expect send("rosa", "CLEAR demo witness ana") == "OK 2"
+    change_tokens(tokens_file([("rosa", 2), ("ana", 0)]))
+    expect_hang_up("ana", "INFO demo", "ERR token")
+    expect authenticate("ana") == "ERR token"
+    expect send("rosa", "CLEAR demo witness ana") == "ERR person"
+
+    change_tokens(tokens_file([("rosa", 2), ("ana", 3)]))
+    expect authenticate("ana") == "ERR token"
+
+    change_tokens(tokens_file([("rosa", 2), ("ana", 1)]))
+    expect authenticate("ana") == "OK ana interpreter"
+    expect send("ana", "GET demo spanish 1") == "OK 2 4 {digest_of("GgHh")}\nGgHh"
+  })
+}
+
 test "a clerk's name may be any word" {
   name = each("Ñusta", "r.quispe@poder-judicial", "sala:3/a", "x".repeat(128))
   with_server(() => {
