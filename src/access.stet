@@ -35,6 +35,9 @@ pub fn identify(socket: net.Conn, token: Str) -> Caller? {
       and not interpreters.has(caller.name)
   }
 
+  // Nobody is let in unless their token's own line has the role 1 or 2.
+  claim if succeeds and result is not none { last listed_role(token) returned some(1 | 2) }
+
   tokens = tokens_file.current()
   :valid(name) = auth_throttle.verify_token_text(socket, token, tokens.value) else return none
   is_clerk = listed_role(token, tokens.value) == some(clerk_role)

@@ -578,6 +578,31 @@ test "the role 0 shuts someone out, and their clearance is there when they come 
   })
 }
 
+test "a line with a role other than 1 or 2 is as good as no line" {
+  (first, second) = (each(0, 1, 2, 3, 1 << 30), each(0, 1, 2, 3))
+  lines = [("ana", first), ("ana-again", second)]
+  counted = [first, second].filter(role => role is 1 | 2)
+  with_server(() => {
+    publish_demo()
+    expect send("rosa", "CLEAR demo witness ana") == "OK 2"
+    change_tokens(
+      tokens_file([("rosa", 2)])
+        + lines.map(((label, role)) => "ana {role} {token_of(label)}\n").join("")
+    )
+
+    for (label, role) in lines {
+      expect authenticate(label) == match role {
+        1 | 2 => if counted.has(1) { "OK ana interpreter" } else { "OK ana clerk" }
+        else => "ERR token"
+      }
+    }
+
+    expect send("rosa", "CLEAR demo witness ana")
+      == if counted.is_empty() { "ERR person" } else { "OK 2" }
+    expect send("rosa", "REVOKE demo witness ana") == "OK 3"
+  })
+}
+
 test "a clerk's name may be any word" {
   name = each("Ñusta", "r.quispe@poder-judicial", "sala:3/a", "x".repeat(128))
   with_server(() => {
@@ -714,7 +739,7 @@ test "a missing or empty tokens file stops everyone, and one with only comments 
 // What may be wrong with the file. Each is something that the server refuses to start with.
 type Flaw = missing | empty | no_token | no_role | extra_word | repeated_token | cut_off | not_utf8
 
-type ListedRole = Int where 1 <= it <= 2
+type ListedRole = Int where 0 <= it <= 3
 
 // A version of the file, with each person's role if they have a line.
 type TokensEdit {
