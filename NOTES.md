@@ -3,7 +3,7 @@
 ## Open questions
 - **Who is cleared?** SPEC.md doesn't say. A clerk clears one person for one passage, and nobody else hears it. That includes clerks, until they're cleared themselves.
 - **Who may fetch a recording at all?** Here it's anyone who has signed in. There's no list of people for each hearing.
-- **Should a role other than 1 or 2 be refused?** Here it signs in as an interpreter, so setting someone's role to 0 doesn't shut them out. Remove their line for that.
+- **Is a line with the role 0 harmless if it repeats another line's token?** Here it's a bad line, as any repeated token is, so nobody is served. So is a role that's negative or over 2^30. The server has never started with either. To shut someone out, change their line and don't add a second one.
 - **Can a passage be sealed without its interpretation?** Here it can't: one command names both, so there's no moment at which only one is sealed. For words that were never interpreted, link a single sample of the other track.
 - **Does a seal cover other microphones?** It covers just the two stretches that the clerk names. If the words can be heard on another track too, that takes another seal.
 - **Should a recording with one track be refused?** Here it can be published, but a seal needs two tracks, so none of it can ever be sealed. Upload a silent second track with it.
@@ -21,7 +21,7 @@
 6. Nobody hears a recording before a clerk publishes it, and after that its audio never changes.
 7. A seal lasts until a clerk lifts that very seal, whatever else is done to the recording.
 8. However many connections interpreters open and keep, a clerk can still sign in and seal.
-9. Two seconds after the tokens file stops listing a token, no new request is served for it, whatever else is wrong with the file.
+9. Two seconds after the tokens file stops listing a token with the role 1 or 2, no new request is served for it, whatever else is wrong with the file.
 10. Trouble with the tokens file never changes a seal or a clearance.
 11. The log never shows a token from the tokens file.
 
@@ -31,11 +31,11 @@
 - Where seals overlap, a person has to be cleared for all of them to hear the overlap.
 - A seal can't be moved. Seal the new stretches under another name, and then lift the old one. Lifting a seal forgets who was cleared for it.
 - An amendment that changes nothing keeps the version.
-- Only someone in the tokens file can be cleared.
+- Only someone who is listed in the tokens file with the role 1 or 2 can be cleared. Anyone who is cleared can be revoked.
 - A request that was already being carried out when its token was withdrawn, or the tokens file broke, still completes.
 - A malformed line gets its usual error even while the tokens file can't be used.
 - SIGHUP has the tokens file read at once.
-- A name that's listed with both the roles 1 and 2 is an interpreter. If it's listed with 2 and some other number, only the token on the line with 2 is a clerk's.
+- A name that's listed with both the roles 1 and 2 is an interpreter.
 - Names are compared byte for byte, so case and accents matter.
 - A draft is `missing` to an interpreter, and to anyone's GET or REPAIR.
 - A track is uploaded in order, and a draft's pieces can be replaced.

@@ -9,7 +9,7 @@ import ./rejection { Rejection }
 import ./state { Recording }
 import ./tokens_file { Readings }
 
-// The roles as they're written in the tokens file. Any other number is an interpreter too.
+// The roles as they're written in the tokens file. A line with any other doesn't count.
 const interpreter_role = 1
 const clerk_role = 2
 
@@ -40,8 +40,10 @@ pub fn identify(socket: net.Conn, token: Str) -> Caller? {
 
   tokens = tokens_file.current()
   :valid(name) = auth_throttle.verify_token_text(socket, token, tokens.value) else return none
-  is_clerk = listed_role(token, tokens.value) == some(clerk_role)
-    and not tokens.names_with(interpreter_role).has(name)
+  role = try listed_role(token, tokens.value)
+  if role != interpreter_role and role != clerk_role { return none }
+
+  is_clerk = role == clerk_role and not tokens.names_with(interpreter_role).has(name)
   Caller { name, role: if is_clerk { :clerk } else { :interpreter } }
 }
 
@@ -55,7 +57,7 @@ fn listed_role(token: Str, tokens: config.Tokens) -> Int? {
 // This doesn't wait for a new reading, since `identify` has just done so for the same request.
 pub fn has_token(person: Str) -> Bool {
   tokens = Readings.latest().tokens else fail Rejection.down
-  tokens.has(person)
+  [interpreter_role, clerk_role].any(role => tokens.names_with(role).has(person))
 }
 
 pub fn Caller.may_make(self, request: Request) -> Bool {

@@ -549,11 +549,15 @@ test "an interpreter can't make a clerk's requests" {
   })
 }
 
-test "only the role 2 makes a clerk, and any other signs in as an interpreter" {
+test "only the role 2 makes a clerk, and only the role 1 an interpreter" {
   role = each(0, 1, 2, 3, 4, 1 << 30)
   with_server(() => {
     write_file("tokens", tokens_file(roles + [("ciro", role)]))
     wait(3s)
+    if role is not 1 | 2 {
+      return expect_hang_up("ciro", "AUTH {token_of("ciro")}", "ERR token")
+    }
+
     expect send("ciro", "AUTH {token_of("ciro")}")
       == if role == 2 { "OK ciro clerk" } else { "OK ciro interpreter" }
     expect send("ciro", "CREATE h 4 10 quechua") == if role == 2 { "OK 3" } else { "ERR denied" }
@@ -580,7 +584,7 @@ test "the role 0 shuts someone out, and their clearance is there when they come 
 
 test "a line with a role other than 1 or 2 is as good as no line" {
   (first, second) = (each(0, 1, 2, 3, 1 << 30), each(0, 1, 2, 3))
-  lines = [("ana", first), ("ana-again", second)]
+  lines = [("first", first), ("second", second)]
   counted = [first, second].filter(role => role is 1 | 2)
   with_server(() => {
     publish_demo()
@@ -591,7 +595,7 @@ test "a line with a role other than 1 or 2 is as good as no line" {
     )
 
     for (label, role) in lines {
-      expect authenticate(label) == match role {
+      expect send(label, "AUTH {token_of(label)}") == match role {
         1 | 2 => if counted.has(1) { "OK ana interpreter" } else { "OK ana clerk" }
         else => "ERR token"
       }
@@ -626,8 +630,7 @@ test "a token in another role doesn't get a clerk's powers from its owner's name
   with_server(() => {
     write_file("tokens", tokens_file(roles) + "rosa {role} another-0123456789abcdef\n")
     wait(3s)
-    expect send("second", "AUTH another-0123456789abcdef") == "OK rosa interpreter"
-    expect send("second", "CREATE h 4 10 quechua") == "ERR denied"
+    expect_hang_up("second", "AUTH another-0123456789abcdef\nCREATE h 4 11 quechua", "ERR token")
     expect send("rosa", "CREATE h 4 10 quechua") == "OK 3"
   })
 }

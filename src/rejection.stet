@@ -1,7 +1,7 @@
 // Why a request was rejected. The client gets "ERR" and the case's name.
 pub type Rejection =
   | bad         // It isn't a command, or an argument is malformed. The connection is closed.
-  | token       // The token is unknown or withdrawn. The connection is closed.
+  | token       // No interpreter or clerk has that token. The connection is closed.
   | down        // The tokens file can't be used. The connection is closed.
   | denied      // Only a clerk may do that.
   | missing     // There's no such recording or sealed passage.
