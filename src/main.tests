@@ -371,6 +371,32 @@ test "where seals overlap, being cleared for one doesn't uncover the other" {
   })
 }
 
+test "a recording with one track is sealed on that track, even if it was stored earlier" {
+  with_server(() => {
+    publish_demo()
+    expect send("rosa", "CREATE mono 2 4 sala") == "OK 2"
+    for index, piece in ["AaBb", "CcDd"] {
+      expect put("rosa", "mono sala {index}", piece) == "OK {index}"
+    }
+
+    expect send("rosa", "PUBLISH mono") == "OK published"
+    restart_after_power_loss()
+
+    expect send("rosa", "SEAL mono p sala 0 1 sala 2 3") == "OK 1"
+    expect get("ana", "mono sala 0") == "..Bb" and get("ana", "mono sala 1") == "..Dd"
+
+    expect send("rosa", "SEAL mono q sala 3 4 sala 3 4") == "OK 2"
+    expect repair("ana", "mono sala", [(0, "..Bb"), (1, "..Dd")]) == "OK 2 1\n1"
+    expect get("ana", "mono sala 1") == "...."
+
+    expect send("rosa", "SEAL mono r sala 2 3 sala 0 1") == "ERR link"
+    expect send("rosa", "SEAL demo x quechua 0 1 quechua 2 3") == "ERR link"
+
+    expect send("rosa", "SEAL mono overlapping sala 0 2 sala 1 3") == "OK 3"
+    expect get("ana", "mono sala 0") == "...."
+  })
+}
+
 test "each recording has its own audio and order, even where the names in them are the same" {
   with_server(() => {
     publish_hearing()
