@@ -95,6 +95,22 @@ pub fn Order.amend(edit self, layout: Layout, amendment: Amendment) {
   }
 }
 
+// **Any stretch of any recording can be sealed,** while its order has room. This shows how, for the
+// prover, and nothing calls it.
+pub fn any_stretch_can_be_sealed(edit order: Order, layout: Layout, name: Name, stretch: Span) {
+  require layout.tracks.has(stretch.track) and stretch.end <= layout.length
+  require order.seals.size < 2_000 and not order.seals.has(name)
+
+  claim succeeds
+  claim every person: Text, sample: Int {
+    if stretch.start <= sample < stretch.end { order.withholds(person, stretch.track, sample) }
+  }
+
+  track = layout.tracks.first_where(other => other != stretch.track) else stretch.track
+  passage = Passage { original: stretch, interpretation: Span { ..stretch, track } }
+  order.amend(layout, :seal(name, passage))
+}
+
 // What an amendment means: whether it takes the seal that it names from `before` to `after`.
 pub spec fn Amendment.turns(self, before: Seal?, after: Seal?) -> Bool {
   match (self, before, after) {

@@ -19,3 +19,21 @@ test "a hundred people can be cleared for a passage" {
   expect order.amend(hearing, :clear("p", "another")) fails :full
   order.amend(hearing, :clear("p", "person0"))
 }
+
+test "a seal stays on one track just where there's no other, and never links backward" {
+  (track_count, other_track, start) = (each(1, 2, 3, 16), each("0", "1"), each(0..5))
+  layout = Layout { rate: 4, length: 10, tracks: List.filled_by(track_count, index => "{index}") }
+  linked = Passage {
+    original: Span { track: "0", start: 1, end: 3 },
+    interpretation: Span { track: other_track, start, end: start + 2 },
+  }
+
+  var order = Order()
+  if track_count == 1 and other_track == "1" {
+    expect order.amend(layout, :seal("p", linked)) fails :range
+  } else if start == 0 or (track_count > 1 and other_track == "0") {
+    expect order.amend(layout, :seal("p", linked)) fails :link
+  } else {
+    order.amend(layout, :seal("p", linked))
+  }
+}
