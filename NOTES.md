@@ -6,7 +6,6 @@
 - **Is a line with the role 0 harmless if it repeats another line's token?** Here it's a bad line, as any repeated token is, so nobody is served. So is a role that's negative or over 2^30. The server has never started with either. To shut someone out, change their line and don't add a second one.
 - **Can a passage be sealed without its interpretation?** Here it can't: one command names both, so there's no moment at which only one is sealed. For words that were never interpreted, link a single sample of the other track.
 - **Does a seal cover other microphones?** It covers just the two stretches that the clerk names. If the words can be heard on another track too, that takes another seal.
-- **Should a recording with one track be refused?** Here it can be published, but a seal needs two tracks, so none of it can ever be sealed. Upload a silent second track with it.
 - **Should a published recording be removable?** Here it isn't, and nor is a draft. One that was published by mistake can only be sealed from end to end. If uploads fill the disk, SEAL and REVOKE get `ERR down` while GET goes on.
 - **Should a clearance end when its person leaves the tokens file?** Here it belongs to the name, so whoever is given that name next hears the passage. Revoke it first.
 - **Should the court keep a record of who was cleared?** Here the log says only which clerk amended which recording. A clerk can clear themselves, listen and revoke it, and nothing shows for which passage.
@@ -24,10 +23,11 @@
 9. Two seconds after the tokens file stops listing a token with the role 1 or 2, no new request is served for it, whatever else is wrong with the file.
 10. Trouble with the tokens file never changes a seal or a clearance.
 11. The log never shows a token from the tokens file.
+12. Any stretch of any recording can be sealed, while its order has room.
 
 ## Other rules
 - A seal applies to every piece that's built after it's confirmed, even for a request that was already queued. The server can't make anyone delete a copy.
-- An interpretation has to be on another track, and can't begin before its passage does. It may overlap it, or come any time later.
+- An interpretation can't begin before its passage does. It may overlap it, or come any time later.
 - Where seals overlap, a person has to be cleared for all of them to hear the overlap.
 - A seal can't be moved. Seal the new stretches under another name, and then lift the old one. Lifting a seal forgets who was cleared for it.
 - An amendment that changes nothing keeps the version.

@@ -146,7 +146,7 @@ fn Order.seal(edit self, layout: Layout, name: Name, passage: Passage) {
     fail Rejection.range
   }
 
-  if not passage.is_linked() { fail Rejection.link }
+  if not passage.is_linked(layout) { fail Rejection.link }
   if @seals.get(name) is some(existing) {
     if existing.passage != passage { fail Rejection.exists }
     return
@@ -156,9 +156,11 @@ fn Order.seal(edit self, layout: Layout, name: Name, passage: Passage) {
   @seals[name] = Seal { passage }
 }
 
-// An interpreter may begin while the speaker is still talking, but not before they start.
-fn Passage.is_linked(self) -> Bool {
-  @interpretation.track != @original.track and @interpretation.start >= @original.start
+// An interpreter may begin while the speaker is still talking, but not before they start. They
+// share the speaker's track only if there's no other.
+fn Passage.is_linked(self, layout: Layout) -> Bool {
+  is_on_right_track = layout.tracks.size == 1 or @interpretation.track != @original.track
+  is_on_right_track and @interpretation.start >= @original.start
 }
 
 fn Order.unseal(edit self, name: Name) {

@@ -12,5 +12,5 @@ pub type Rejection =
   | checksum    // The upload doesn't match its digest.
   | incomplete  // A piece that has to come first hasn't been uploaded.
   | published   // The recording is published, so its audio can't change.
-  | link        // The interpretation is on the passage's own track, or begins before it.
+  | link        // The interpretation begins before its passage, or shares one of several tracks.
   | person      // CLEAR names someone who has no token, or REVOKE someone who isn't cleared.
