@@ -1,15 +1,8 @@
 # Notes
 
 ## Open questions
-- **Who is cleared?** SPEC.md doesn't say. A clerk clears one person for one passage, and nobody else hears it. That includes clerks, until they're cleared themselves.
-- **Who may fetch a recording at all?** Here it's anyone who has signed in. There's no list of people for each hearing.
 - **Is a line with the role 0 harmless if it repeats another line's token?** Here it's a bad line, as any repeated token is, so nobody is served. So is a role that's negative or over 2^30. The server has never started with either. To shut someone out, change their line and don't add a second one.
-- **Can a passage be sealed without its interpretation?** Here it can't: one command names both, so there's no moment at which only one is sealed. For words that were never interpreted, link a single sample of the other track.
-- **Does a seal cover other microphones?** It covers just the two stretches that the clerk names. If the words can be heard on another track too, that takes another seal.
-- **Should a published recording be removable?** Here it isn't, and nor is a draft. One that was published by mistake can only be sealed from end to end. If uploads fill the disk, SEAL and REVOKE get `ERR down` while GET goes on.
-- **Should a clearance end when its person leaves the tokens file?** Here it belongs to the name, so whoever is given that name next hears the passage. Revoke it first.
 - **Should the court keep a record of who was cleared?** Here the log says only which clerk amended which recording. A clerk can clear themselves, listen and revoke it, and nothing shows for which passage.
-- **Should a seal cut off pieces that are already on their way?** Here they arrive, and REPAIR lists them. For a caller who asks ahead and reads slowly, that's whatever the network holds, which was 25 seconds of audio in one trial. The alternative is to reset their connection.
 
 ## Rules that must always hold
 1. Once a passage is sealed, neither it nor its linked interpretation is sent to someone who isn't cleared for it.
@@ -26,6 +19,13 @@
 12. Any stretch of any recording can be sealed, while its order has room.
 
 ## Other rules
+- A person is cleared for one passage at a time, and a clerk needs clearing like anyone else.
+- A clearance belongs to the name, and stays when that name leaves the tokens file.
+- Anyone who has signed in may fetch any published recording.
+- A seal names both of its stretches, and covers only those. Words that can be heard on another microphone take another seal. For words that were never interpreted, link a single sample of another track, if there is one.
+- No recording can be removed, even a draft. One that was published by mistake can be sealed from end to end.
+- If uploads fill the disk, SEAL and REVOKE get `ERR down` while GET goes on.
+- Pieces that were sent before a seal still arrive, and REPAIR lists them.
 - A seal applies to every piece that's built after it's confirmed, even for a request that was already queued. The server can't make anyone delete a copy.
 - An interpretation can't begin before its passage does. It may overlap it, or come any time later.
 - Where seals overlap, a person has to be cleared for all of them to hear the overlap.
