@@ -2,7 +2,7 @@
 
 ## Open questions
 - **Is a line with the role 0 harmless if it repeats another line's token?** Here it's a bad line, as any repeated token is, so nobody is served. So is a role that's negative or over 2^30. The server has never started with either. To shut someone out, change their line and don't add a second one.
-- **Should the court keep a record of who was cleared?** Here the log says only which clerk amended which recording. A clerk can clear themselves, listen and revoke it, and nothing shows for which passage.
+- **Is the log enough of a record of amendments?** Its line is written just after the amendment is saved, and isn't in the store. So a crash at that moment can leave one without its line, and so can a write that got `ERR down` but reached the disk. Keeping the record in the store would close both gaps.
 
 ## Rules that must always hold
 1. Once a passage is sealed, neither it nor its linked interpretation is sent to someone who isn't cleared for it.
@@ -17,6 +17,7 @@
 10. Trouble with the tokens file never changes a seal or a clearance.
 11. The log never shows a token from the tokens file.
 12. Any stretch of any recording can be sealed, while its order has room.
+13. Each amendment that a clerk is told was accepted has one line in the log, and no name can forge another.
 
 ## Other rules
 - A person is cleared for one passage at a time, and a clerk needs clearing like anyone else.
@@ -30,7 +31,7 @@
 - An interpretation can't begin before its passage does. It may overlap it, or come any time later.
 - Where seals overlap, a person has to be cleared for all of them to hear the overlap.
 - A seal can't be moved. Seal the new stretches under another name, and then lift the old one. Lifting a seal forgets who was cleared for it.
-- An amendment that changes nothing keeps the version.
+- An amendment that changes nothing keeps the version, and is logged like any other.
 - Only someone who is listed in the tokens file with the role 1 or 2 can be cleared. Anyone who is cleared can be revoked.
 - A request that was already being carried out when its token was withdrawn, or the tokens file broke, still completes.
 - A malformed line gets its usual error even while the tokens file can't be used.

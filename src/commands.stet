@@ -8,6 +8,7 @@ import ./access { Caller }
 import ./delivery
 import ./layout { Span }
 import ./names { Name }
+import ./orders { Amendment }
 import ./protocol { Request }
 import ./rejection { Rejection }
 import ./state { database, State, Write }
@@ -77,6 +78,16 @@ pub fn run(caller: Caller, request: Request) -> List<u8> {
 }
 
 fn carry_out(caller: Caller, name: Name, write: Write) -> List<u8> {
+  // Each amendment that's confirmed is logged once, with its clerk and the version that it gave.
+  claim if succeeds and write is :amend(_) { log_amendment.calls.size == 1 }
+  claim before log_amendment(clerk, recording, amendment, version) {
+    clerk == caller
+      and recording == name
+      and write == :amend(amendment)
+      and last save returned saved
+      and saved == version
+  }
+
   // A misspelled name would clear whoever is later given it.
   if write is :amend(:clear(_, person)) and not access.has_token(person) { fail Rejection.person }
 
@@ -85,11 +96,30 @@ fn carry_out(caller: Caller, name: Name, write: Write) -> List<u8> {
     :create(layout) => ok("{layout.piece_count()}")
     :put(_, index, _, _) => ok("{index}")
     :publish => ok("published")
-    :amend(_) => {
-      Log.line("{caller.name} amended the order of {name}, which is now at version {version}")
+    :amend(amendment) => {
+      log_amendment(caller, name, amendment, version)
       ok("{version}")
     }
   }
+}
+
+// Each name is interpolated by itself, so that the log quotes any that could pass for something
+// else.
+fn log_amendment(clerk: Caller, name: Name, amendment: Amendment, version: Int) {
+  var line: LogLine = "{Clock.now()} amendment by {clerk.name} to version {version}: "
+  match amendment {
+    :seal(seal, passage) => {
+      line.add("SEAL {name} {seal}")
+      for span in [passage.original, passage.interpretation] {
+        line.add(" {span.track} {span.start} {span.end}")
+      }
+    }
+    :unseal(seal) => line.add("UNSEAL {name} {seal}")
+    :clear(seal, person) => line.add("CLEAR {name} {seal} {person}")
+    :revoke(seal, person) => line.add("REVOKE {name} {seal} {person}")
+  }
+
+  Log.line(line)
 }
 
 fn save(name: Name, write: Write) -> Int {

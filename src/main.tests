@@ -3,9 +3,10 @@ import codec
 import sha256
 import sim
 import tasks
+import time
 import server/scenarios {
-  checkpoint, close, power_loss, read_file_bytes, reload_config, remove_file, send_sigterm,
-  set_disk_fault, start, wait, write_bytes, write_bytes_until, write_file,
+  Checkpoint, checkpoint, close, power_loss, read_file_bytes, reload_config, remove_file,
+  send_sigterm, set_disk_fault, start, wait, write_bytes, write_bytes_until, write_file,
 }
 
 with scenarios
@@ -316,6 +317,93 @@ test "seals that are made at once are all kept, and only one of them gets a cont
 
     expect replies.sorted() == ["ERR exists", "OK 1", "OK 2"]
     expect send("rosa", "ORDER h").starts_with("OK 2 2\n")
+  })
+}
+
+// ## The log
+
+// Returns the lines that were logged, without the time that each has to begin with.
+fn amendments_since(since: Checkpoint) -> List<Text> {
+  since.log_lines().map(line => {
+    (stamp, rest) = line.cut(' ')
+    expect stamp.ends_with("Z")
+    expect time.parse(stamp) is some(at) and since.at <= at.ms() <= checkpoint().at
+    Text(rest else "")
+  })
+}
+
+test "each accepted amendment is logged with its time, clerk, arguments and version" {
+  with_server(() => {
+    publish_demo()
+    expect send("rosa", "CLEAR demo witness ana") == "OK 2"
+    for (line, version) in [
+      ("CLEAR demo witness rosa", 3),
+      ("REVOKE demo witness rosa", 4),
+      ("CLEAR demo witness ana", 4),
+      ("SEAL demo address spanish 0 2 quechua 1 4", 5),
+      ("UNSEAL demo address", 6),
+    ] {
+      since = checkpoint()
+      expect send("rosa", line) == "OK {version}"
+      expect amendments_since(since) == ["amendment by rosa to version {version}: {line}"]
+    }
+  })
+}
+
+test "a refused amendment isn't logged" {
+  with_server(() => {
+    publish_demo()
+    expect send("rosa", "CREATE mono 2 4 sala") == "OK 2"
+    since = checkpoint()
+    for (person, line, reply) in [
+      ("rosa", "SEAL mono r sala 2 3 sala 0 1", "ERR link"),
+      ("rosa", "SEAL demo x quechua 0 1 quechua 2 3", "ERR link"),
+      ("rosa", "UNSEAL demo x", "ERR missing"),
+      ("rosa", "CLEAR demo witness anna", "ERR person"),
+      ("rosa", "REVOKE demo witness ana", "ERR person"),
+      ("ana", "CLEAR demo witness ana", "ERR denied"),
+    ] {
+      expect send(person, line) == reply
+    }
+
+    expect since.log_lines().is_empty()
+  })
+}
+
+test "a clerk who hangs up before the reply is still logged" {
+  with_server(() => {
+    publish_demo()
+    since = checkpoint()
+    set_disk_fault(:slow(500ms))
+    expect write_bytes("rosa", "CLEAR demo witness rosa\n", 100ms).bytes().is_empty()
+    close("rosa")
+    wait(5s)
+    expect amendments_since(since) == ["amendment by rosa to version 2: CLEAR demo witness rosa"]
+  })
+}
+
+test "no name can forge a line of the log, or is cut short in it" {
+  (name, shown) = each(
+    ("Ñusta", "Ñusta"),
+    ("a\u{85}b", `a\xc2\x85b`),
+    ("a\u{2028}b", `a\xe2\x80\xa8b`),
+    ("a\u{202e}b", `a\xe2\x80\xaeb`),
+    (`a\x0ab`, `a\x5cx0ab`),
+    (`"`.repeat(128), `\x22`.repeat(128)),
+  )
+  with_server(() => {
+    change_tokens("{name} 2 {token_of("new")}\n")
+    expect send("new", "AUTH {token_of("new")}") == "OK {name} clerk"
+    expect send("new", "CREATE {name} 2 4 {name}") == "OK 2"
+    since = checkpoint()
+    lines = ["SEAL @ @ @ 0 1 @ 2 3", "CLEAR @ @ @", "REVOKE @ @ @", "UNSEAL @ @"]
+    for done, line in lines {
+      expect send("new", line.replace("@", name)) == "OK {done + 1}"
+    }
+
+    expect amendments_since(since) == List.filled_by(4, done => {
+      "amendment by @ to version {done + 1}: {lines[done]}".replace("@", "\"{shown}\"")
+    })
   })
 }
 
