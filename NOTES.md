@@ -15,7 +15,7 @@
 8. However many connections interpreters open and keep, a clerk can still sign in and seal.
 9. Two seconds after the tokens file stops listing a token with the role 1 or 2, no new request is served for it, whatever else is wrong with the file.
 10. Trouble with the tokens file never changes a seal or a clearance.
-11. The log never shows a token from the tokens file.
+11. What the log says about the tokens file never shows a token.
 12. Any stretch of any recording can be sealed, while its order has room.
 13. Each amendment that a clerk is told was accepted has one line in the log, and no name can forge another.
 

@@ -23,6 +23,7 @@ pub fn run(caller: Caller, request: Request) -> List<u8> {
   // What's saved is what was asked for, and it's confirmed only once it has been saved.
   claim before save(name, write) { request == :write(name, write) }
   claim if succeeds and request is :write(..) { save returned _ }
+  claim if succeeds and request is :write(name, write) { carry_out(caller, name, write) returned _ }
 
   // GET's reply is made from the piece that was fetched for this caller, and from nothing else.
   claim if succeeds and request is :get(name, track, index) {
@@ -106,6 +107,8 @@ fn carry_out(caller: Caller, name: Name, write: Write) -> List<u8> {
 // Each name is interpolated by itself, so that the log quotes any that could pass for something
 // else.
 fn log_amendment(clerk: Caller, name: Name, amendment: Amendment, version: Int) {
+  claim Log.line.calls.size == 1
+
   var line: LogLine = "{Clock.now()} amendment by {clerk.name} to version {version}: "
   match amendment {
     :seal(seal, passage) => {

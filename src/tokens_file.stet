@@ -21,12 +21,23 @@ pub type Reading { pub readonly tokens: Frozen<config.Tokens>?, pub readonly beg
 pub type LatestReading { reading: Reading }
 
 pub fn LatestReading.new() -> LatestReading {
+  claim result.reading.tokens is none
+
   LatestReading { reading: Reading { tokens: none, began: MonotonicTime.distant_past() } }
 }
 
-pub fn LatestReading.latest(self) -> Reading { @reading }
+pub fn LatestReading.latest(self) -> Reading {
+  claim identical(result, @reading)
 
-pub fn LatestReading.record(edit self, take reading: Reading) { @reading = reading }
+  @reading
+}
+
+pub fn LatestReading.record(edit self, take reading: Reading) {
+  // Nothing of an earlier reading is kept.
+  claim identical(@reading, reading)
+
+  @reading = reading
+}
 
 // Returns the tokens that are in force. If the server has been too busy to read the file lately,
 // this waits until it has.
