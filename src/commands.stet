@@ -111,9 +111,9 @@ fn log_amendment(clerk: Caller, name: Name, amendment: Amendment, version: Int) 
 
   var line: LogLine = "{Clock.now()} amendment by {clerk.name} to version {version}: "
   match amendment {
-    :seal(seal, passage) => {
+    :seal(seal, turn) => {
       line.add("SEAL {name} {seal}")
-      for span in [passage.original, passage.interpretation] {
+      for span in [turn.original, turn.interpretation] {
         line.add(" {span.track} {span.start} {span.end}")
       }
     }

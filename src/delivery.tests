@@ -6,12 +6,12 @@ import server/rules
 import server/saved_state_disk
 import ./access
 import ./layout { Layout, Span }
-import ./orders { Passage }
+import ./orders { Turn }
 import ./state { Write }
 
 with Fs, Disk, FileInfo, FileControl = FakeDisk.new()
 
-const passage: Passage = Passage {
+const turn: Turn = Turn {
   original: Span { track: "quechua", start: 0, end: 1 },
   interpretation: Span { track: "spanish", start: 0, end: 1 },
 }
@@ -38,10 +38,7 @@ test "a seal that's confirmed while a piece is being read applies to that piece"
     save(:publish)
     _ = simulate(
       only: [],
-      () => tasks.all(
-        () => save(:amend(:seal("p", passage))),
-        () => for _ in 0..8 { check_fetch() },
-      ),
+      () => tasks.all(() => save(:amend(:seal("p", turn))), () => for _ in 0..8 { check_fetch() }),
     )
   }
 }

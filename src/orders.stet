@@ -8,16 +8,16 @@ const max_seals = 2_000
 const max_cleared = 100
 
 // What was said, and where it's said again in the other language. They're sealed as one.
-pub data Passage { original: Span, interpretation: Span }
+pub data Turn { original: Span, interpretation: Span }
 
-pub data Seal { passage: Passage, cleared: Set<Text> = Set() }
+pub data Seal { passage: Turn, cleared: Set<Text> = Set() }
 
 pub type Order { pub readonly seals: Map<Text, Seal> = Map() }
 
 pub Order is store.Row
 
 pub type Amendment =
-  | seal(name: Name, passage: Passage)
+  | seal(name: Name, turn: Turn)
   | unseal(name: Name)
   | clear(name: Name, person: Name)
   | revoke(name: Name, person: Name)
@@ -28,7 +28,7 @@ spec fn is_in(span: Span, track: Str, sample: Int) -> Bool {
   span.track == track and span.start <= sample < span.end
 }
 
-spec fn Passage.covers(self, track: Str, sample: Int) -> Bool {
+spec fn Turn.covers(self, track: Str, sample: Int) -> Bool {
   is_in(@original, track, sample) or is_in(@interpretation, track, sample)
 }
 
@@ -68,10 +68,10 @@ pub fn Order.amend(edit self, layout: Layout, amendment: Amendment) {
   }
 
   // Once a seal is accepted, both stretches are withheld from everyone who isn't cleared for it.
-  claim if succeeds and amendment is :seal(name, passage) {
+  claim if succeeds and amendment is :seal(name, turn) {
     every person: Text, track: Text, sample: Int {
       was_cleared = (old @seals).get(name) is some(earlier) and earlier.cleared.has(person)
-      if passage.covers(track, sample) and not was_cleared { @withholds(person, track, sample) }
+      if turn.covers(track, sample) and not was_cleared { @withholds(person, track, sample) }
     }
   }
 
@@ -82,13 +82,13 @@ pub fn Order.amend(edit self, layout: Layout, amendment: Amendment) {
 
   // An amendment that's accepted does just what it says, and one that isn't does nothing.
   claim if succeeds {
-    amendment.turns((old @seals).get(amendment.name()), @seals.get(amendment.name()))
+    amendment.takes((old @seals).get(amendment.name()), @seals.get(amendment.name()))
   } else {
     self == old self
   }
 
   match amendment {
-    :seal(name, passage) => @seal(layout, name, passage)
+    :seal(name, turn) => @seal(layout, name, turn)
     :unseal(name) => @unseal(name)
     :clear(name, person) => @clear(name, person)
     :revoke(name, person) => @revoke(name, person)
@@ -107,15 +107,15 @@ pub fn any_stretch_can_be_sealed(edit order: Order, layout: Layout, name: Name, 
   }
 
   track = layout.tracks.first_where(other => other != stretch.track) else stretch.track
-  passage = Passage { original: stretch, interpretation: Span { ..stretch, track } }
-  order.amend(layout, :seal(name, passage))
+  turn = Turn { original: stretch, interpretation: Span { ..stretch, track } }
+  order.amend(layout, :seal(name, turn))
 }
 
 // What an amendment means: whether it takes the seal that it names from `before` to `after`.
-pub spec fn Amendment.turns(self, before: Seal?, after: Seal?) -> Bool {
+pub spec fn Amendment.takes(self, before: Seal?, after: Seal?) -> Bool {
   match (self, before, after) {
-    (:seal(_, passage), none, some(now)) => now.passage == passage and now.cleared.is_empty()
-    (:seal(_, passage), some(was), some(now)) => now.passage == passage and now == was
+    (:seal(_, turn), none, some(now)) => now.passage == turn and now.cleared.is_empty()
+    (:seal(_, turn), some(was), some(now)) => now.passage == turn and now == was
     (:unseal(_), some(_), none) => true
     (:clear(_, person), some(was), some(now)) => now.passage == was.passage and every other: Text {
       now.cleared.has(other) == (was.cleared.has(other) or other == person)
@@ -134,31 +134,29 @@ pub spec fn Amendment.name(self) -> Str {
 }
 
 // A seal is never moved, since that would uncover part of it. Repeating one changes nothing.
-fn Order.seal(edit self, layout: Layout, name: Name, passage: Passage) {
+fn Order.seal(edit self, layout: Layout, name: Name, turn: Turn) {
   // A new seal covers just what the clerk asked for, and nobody is cleared for it.
   claim if succeeds {
     @seals.get(name) is some(seal)
-      and seal.passage == passage
+      and seal.passage == turn
       and ((old @seals).has(name) or seal.cleared.is_empty())
   }
 
-  if not layout.has(passage.original) or not layout.has(passage.interpretation) {
-    fail Rejection.range
-  }
+  if not layout.has(turn.original) or not layout.has(turn.interpretation) { fail Rejection.range }
 
-  if not passage.is_linked(layout) { fail Rejection.link }
+  if not turn.is_linked(layout) { fail Rejection.link }
   if @seals.get(name) is some(existing) {
-    if existing.passage != passage { fail Rejection.exists }
+    if existing.passage != turn { fail Rejection.exists }
     return
   }
 
   if @seals.size >= max_seals { fail Rejection.full }
-  @seals[name] = Seal { passage }
+  @seals[name] = Seal { passage: turn }
 }
 
 // An interpreter may begin while the speaker is still talking, but not before they start. They
 // share the speaker's track only if there's no other.
-fn Passage.is_linked(self, layout: Layout) -> Bool {
+fn Turn.is_linked(self, layout: Layout) -> Bool {
   is_on_right_track = layout.tracks.size == 1 or @interpretation.track != @original.track
   is_on_right_track and @interpretation.start >= @original.start
 }

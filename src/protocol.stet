@@ -4,7 +4,7 @@ import server/listener
 import ./delivery { Held }
 import ./layout { Layout, Length, max_piece_size, Position, Rate, Span, Tracks }
 import ./names { Name }
-import ./orders { Passage }
+import ./orders { Turn }
 import ./pieces { Digest }
 import ./rejection { Rejection }
 import ./state { Write }
@@ -46,7 +46,7 @@ pub fn read_request(edit connection: listener.Connection) -> Request {
     ["UPLOADED", recording] => :uploaded(parse_name(recording))
     ["PUBLISH", recording] => :write(parse_name(recording), :publish)
     ["SEAL", recording, name, ..] =>
-      :write(parse_name(recording), :amend(:seal(parse_name(name), parse_passage(words[3..]))))
+      :write(parse_name(recording), :amend(:seal(parse_name(name), parse_turn(words[3..]))))
     ["UNSEAL", recording, name] => :write(parse_name(recording), :amend(:unseal(parse_name(name))))
     ["CLEAR", recording, name, person] =>
       :write(parse_name(recording), :amend(:clear(parse_name(name), parse_name(person))))
@@ -94,9 +94,9 @@ fn parse_layout(rate: Str, length: Str, tracks: [Str]) -> Layout {
   }
 }
 
-fn parse_passage(words: [Str]) -> Passage {
+fn parse_turn(words: [Str]) -> Turn {
   [track, start, end, other_track, other_start, other_end] = words else fail Rejection.bad
-  Passage {
+  Turn {
     original: parse_span(track, start, end),
     interpretation: parse_span(other_track, other_start, other_end),
   }

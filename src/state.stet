@@ -114,7 +114,7 @@ pub fn State.apply(edit self, name: Name, write: Write) -> Int {
         and recording == name
         and write is :amend(amendment)
         and amendment.name() == passage {
-      amendment.turns(was, now)
+      amendment.takes(was, now)
     } else {
       now == was
     }
@@ -162,7 +162,7 @@ pub spec fn State.has_applied(self, before: State, name: Name, write: Write, ver
       and piece.recorded() == bytes
     :publish => recording.is_published
     :amend(amendment) =>
-      amendment.turns(before.seal_of(name, amendment.name()), @seal_of(name, amendment.name()))
+      amendment.takes(before.seal_of(name, amendment.name()), @seal_of(name, amendment.name()))
   }
 }
 

@@ -1,11 +1,11 @@
 // These tests break each rule in `State.rules` on purpose, which the commands never do.
 import sha256
 import ./layout { Span }
-import ./orders { Passage }
+import ./orders { Turn }
 
 const one_piece: Layout = Layout { rate: 1, length: 1, tracks: ["quechua", "spanish"] }
 
-const passage: Passage = Passage {
+const turn: Turn = Turn {
   original: Span { track: "quechua", start: 0, end: 1 },
   interpretation: Span { track: "spanish", start: 0, end: 1 },
 }
@@ -20,7 +20,7 @@ fn is_allowed(make_edit: fn(edit State) fails Rejection) -> Bool {
   for name in ["draft", "published"] {
     before.create(name, one_piece)
     upload(edit before, name, "ab")
-    before.amend(name, :seal("p", passage))
+    before.amend(name, :seal("p", turn))
   }
 
   before.publish("published")
@@ -50,7 +50,7 @@ test "only a draft's audio can change" {
 }
 
 test "an order and its version change together, one step at a time" {
-  expect is_allowed(state => state.amend("published", :seal("q", passage)))
+  expect is_allowed(state => state.amend("published", :seal("q", turn)))
   expect not is_allowed(state => {
     _ = state.recordings.update("draft", it => { it.order = Frozen.of(Order()) })
   })
@@ -60,6 +60,6 @@ test "an order and its version change together, one step at a time" {
   })
 
   expect not is_allowed(state => {
-    for name in ["q", "r"] { state.amend("published", :seal(name, passage)) }
+    for name in ["q", "r"] { state.amend("published", :seal(name, turn)) }
   })
 }
