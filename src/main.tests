@@ -20,11 +20,15 @@ fn tokens_file(listed: [(Str, Int)]) -> Text {
   listed.map(((person, role)) => "{person} {role} {token_of(person)}\n").join("")
 }
 
-fn with_server(scenario: fn()) {
+fn with_server(scenario: fn()) { with_server_on([], scenario) }
+
+// Starts the server on a disk that already has these files.
+fn with_server_on(stored: [(Str, [u8])], scenario: fn()) {
+  tokens = tokens_file(roles)
   scenarios.run(
     main,
     settings: ["--listen", "127.0.0.1:8090", "--tokens", "tokens"],
-    files: [("tokens", tokens_file(roles).bytes)],
+    files: [("tokens", tokens.bytes)] + stored,
     () => {
       for (person, _) in roles { sign_in(person) }
       scenario()
@@ -317,6 +321,28 @@ test "seals that are made at once are all kept, and only one of them gets a cont
 
     expect replies.sorted() == ["ERR exists", "OK 1", "OK 2"]
     expect send("rosa", "ORDER h").starts_with("OK 2 2\n")
+  })
+}
+
+// ## Stored seals
+
+// The last build whose seals had just one turn wrote this journal, so don't make it again. It has
+// README.md's `demo`, and `mono`, whose one track is "AaBb CcDd".
+const old_journal_0: [u8] = embed "../test/one_turn_seals/state.0"
+const old_journal_1: [u8] = embed "../test/one_turn_seals/state.1"
+
+fn with_old_seals(scenario: fn()) {
+  with_server_on([("data/state.0", old_journal_0), ("data/state.1", old_journal_1)], scenario)
+}
+
+test "seals that an earlier build stored keep their stretches, clearances and versions" {
+  with_old_seals(() => {
+    expect send("rosa", "SEAL demo witness quechua 0 1 spanish 2 3") == "OK 4"
+    restart_after_power_loss()
+    expect send("rosa", "ORDER demo") == "OK 4 1\nwitness quechua 0 1 spanish 2 3 ana"
+    expect send("rosa", "ORDER mono") == "OK 2 2\np sala 0 1 sala 2 3\nq sala 3 4 sala 3 4"
+    expect get("ana", "demo quechua 0") == "AaBb" and get("ana", "demo spanish 1") == "GgHh"
+    expect get("beto", "demo quechua 0") == "..Bb" and get("beto", "demo spanish 1") == "..Hh"
   })
 }
 
