@@ -150,13 +150,17 @@ fn uploaded(name: Name) -> List<u8> {
 
 fn show_order(name: Name) -> List<u8> {
   recording = database.state().recording(name)
-  var lines = recording.order.seals.map((seal_name, seal) => {
-    spans = [seal.passage.original, seal.passage.interpretation].map(span => span_text(span))
-    ([seal_name] + spans + seal.cleared.keys().sorted()).join(" ")
-  })
+  var rows = List<(Str, Int, Text)>()
+  for passage, seal in recording.order.seals {
+    people = seal.cleared.keys().sorted().map(person => " {person}").join("")
+    for turn in seal.turns {
+      line = "{passage} {span_text(turn.original)} {span_text(turn.interpretation)}{people}"
+      rows.push((passage, turn.original.start, line))
+    }
+  }
 
-  lines.sort()
-  listing("{recording.version} {lines.size}", lines)
+  rows.sort()
+  listing("{recording.version} {rows.size}", rows.map(row => row.2[..]))
 }
 
 fn span_text(span: Span) -> Text { "{span.track} {span.start} {span.end}" }
@@ -190,7 +194,7 @@ fn repair_reply(version: Int, stale: [Int]) -> List<u8> {
 
 fn ok(words: Str) -> List<u8> { concat(["OK {words}\n"]) }
 
-fn listing(words: Str, lines: [Text]) -> List<u8> {
+fn listing<T: Shown>(words: Str, lines: [T]) -> List<u8> {
   var reply = ok(words)
   for line in lines { reply.extend("{line}\n") }
   reply

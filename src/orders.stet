@@ -4,13 +4,29 @@ import ./layout { Layout, Span }
 import ./names { Name }
 import ./rejection { Rejection }
 
-const max_seals = 2_000
+const max_turns = 2_000  // In an order, over all of its seals.
 const max_cleared = 100
 
 // What was said, and where it's said again in the other language. They're sealed as one.
 pub data Turn { original: Span, interpretation: Span }
 
-pub data Seal { passage: Turn, cleared: Set<Text> = Set() }
+// The turns may overlap. Whoever is cleared is cleared for all of them.
+pub data Seal { turns: Set<Turn>, cleared: Set<Text> = Set() }
+
+pub Seal is store.Row {
+  version = 2
+  fn upgrade(take old: SealV1) -> Seal {
+    claim result.turns.size == 1 and result.turns.has(old.passage)
+    claim result.cleared == old.cleared
+
+    Seal { turns: Set.of([old.passage]), cleared: old.cleared }
+  }
+}
+
+// A seal as it was stored when each had just one turn.
+data SealV1 { passage: Turn, cleared: Set<Text> = Set() }
+
+pub SealV1 is store.Row
 
 pub type Order { pub readonly seals: Map<Text, Seal> = Map() }
 
@@ -36,7 +52,7 @@ spec fn Turn.covers(self, track: Str, sample: Int) -> Bool {
 // to be cleared for every one.
 pub spec fn Order.withholds(self, person: Str, track: Str, sample: Int) -> Bool {
   any _, seal in @seals {
-    seal.passage.covers(track, sample) and not seal.cleared.has(person)
+    not seal.cleared.has(person) and any turn in seal.turns { turn.covers(track, sample) }
   }
 }
 
@@ -50,8 +66,10 @@ pub fn Order.silences(self, person: Str, span: Span) -> List<Span> {
   var parts = List<Span>()
   for _, seal in @seals {
     if seal.cleared.has(person) { continue }
-    if span.overlap(seal.passage.original) is some(part) { parts.push(part) }
-    if span.overlap(seal.passage.interpretation) is some(part) { parts.push(part) }
+    for turn in seal.turns {
+      if span.overlap(turn.original) is some(part) { parts.push(part) }
+      if span.overlap(turn.interpretation) is some(part) { parts.push(part) }
+    }
   }
 
   parts
@@ -99,7 +117,7 @@ pub fn Order.amend(edit self, layout: Layout, amendment: Amendment) {
 // prover, and nothing calls it.
 pub fn any_stretch_can_be_sealed(edit order: Order, layout: Layout, name: Name, stretch: Span) {
   require layout.tracks.has(stretch.track) and stretch.end <= layout.length
-  require order.seals.size < 2_000 and not order.seals.has(name)
+  require order.seals.values().sum(seal => seal.turns.size) < 2_000 and not order.seals.has(name)
 
   claim succeeds
   claim every person: Text, sample: Int {
@@ -114,17 +132,21 @@ pub fn any_stretch_can_be_sealed(edit order: Order, layout: Layout, name: Name, 
 // What an amendment means: whether it takes the seal that it names from `before` to `after`.
 pub spec fn Amendment.takes(self, before: Seal?, after: Seal?) -> Bool {
   match (self, before, after) {
-    (:seal(_, turn), none, some(now)) => now.passage == turn and now.cleared.is_empty()
-    (:seal(_, turn), some(was), some(now)) => now.passage == turn and now == was
+    (:seal(_, turn), none, some(now)) => now.has_just([turn]) and now.cleared.is_empty()
+    (:seal(_, turn), some(was), some(now)) => was.turns.has(turn) and now == was
     (:unseal(_), some(_), none) => true
-    (:clear(_, person), some(was), some(now)) => now.passage == was.passage and every other: Text {
+    (:clear(_, person), some(was), some(now)) => now.turns == was.turns and every other: Text {
       now.cleared.has(other) == (was.cleared.has(other) or other == person)
     }
-    (:revoke(_, person), some(was), some(now)) => now.passage == was.passage and every other: Text {
+    (:revoke(_, person), some(was), some(now)) => now.turns == was.turns and every other: Text {
       now.cleared.has(other) == (was.cleared.has(other) and other != person)
     }
     else => false
   }
+}
+
+spec fn Seal.has_just(self, listed: [Turn]) -> Bool {
+  every turn: Turn { @turns.has(turn) == listed.has(turn) }
 }
 
 pub spec fn Amendment.name(self) -> Str {
@@ -133,25 +155,30 @@ pub spec fn Amendment.name(self) -> Str {
   }
 }
 
-// A seal is never moved, since that would uncover part of it. Repeating one changes nothing.
+// This never moves a seal, since that would uncover part of it. Repeating it changes nothing.
 fn Order.seal(edit self, layout: Layout, name: Name, turn: Turn) {
   // A new seal covers just what the clerk asked for, and nobody is cleared for it.
   claim if succeeds {
     @seals.get(name) is some(seal)
-      and seal.passage == turn
-      and ((old @seals).has(name) or seal.cleared.is_empty())
+      and seal.turns.has(turn)
+      and ((old @seals).has(name) or (seal.has_just([turn]) and seal.cleared.is_empty()))
   }
 
-  if not layout.has(turn.original) or not layout.has(turn.interpretation) { fail Rejection.range }
-
-  if not turn.is_linked(layout) { fail Rejection.link }
+  turn.check(layout)
   if @seals.get(name) is some(existing) {
-    if existing.passage != turn { fail Rejection.exists }
+    if not existing.turns.has(turn) { fail Rejection.exists }
     return
   }
 
-  if @seals.size >= max_seals { fail Rejection.full }
-  @seals[name] = Seal { passage: turn }
+  if @turn_count() >= max_turns { fail Rejection.full }
+  @seals[name] = Seal { turns: Set.of([turn]) }
+}
+
+fn Order.turn_count(self) -> Int { @seals.map((_, seal) => seal.turns.size).sum() }
+
+fn Turn.check(self, layout: Layout) {
+  if not layout.has(@original) or not layout.has(@interpretation) { fail Rejection.range }
+  if not @is_linked(layout) { fail Rejection.link }
 }
 
 // An interpreter may begin while the speaker is still talking, but not before they start. They

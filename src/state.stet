@@ -173,7 +173,7 @@ pub spec fn State.keeps_seals(self, before: State, name: Name, write: Write) -> 
     is_lifted = recording == name and write is :amend(:unseal(lifted)) and lifted == passage
     if before.seal_of(recording, passage) is some(was) and not is_lifted {
       @seal_of(recording, passage) is some(now)
-        and now.passage == was.passage
+        and now.turns.has_all(was.turns)
         and every person in now.cleared {
           was.cleared.has(person)
             or (recording == name
