@@ -8,7 +8,7 @@ import ./access { Caller }
 import ./delivery
 import ./layout { Span }
 import ./names { Name }
-import ./orders { Amendment }
+import ./orders { Amendment, Turn }
 import ./protocol { Request }
 import ./rejection { Rejection }
 import ./state { database, State, Write }
@@ -105,24 +105,43 @@ fn carry_out(caller: Caller, name: Name, write: Write) -> List<u8> {
 }
 
 // Each name is interpolated by itself, so that the log quotes any that could pass for something
-// else.
+// else. The turns that followed the command get a line each, with the same time.
 fn log_amendment(clerk: Caller, name: Name, amendment: Amendment, version: Int) {
-  claim Log.line.calls.size == 1
+  claim Log.line.calls.size == 1 + listed_turns(amendment).size
 
-  var line: LogLine = "{Clock.now()} amendment by {clerk.name} to version {version}: "
+  now = Clock.now()
+  var line: LogLine = "{now} amendment by {clerk.name} to version {version}: "
   match amendment {
     :seal(seal, turn) => {
       line.add("SEAL {name} {seal}")
-      for span in [turn.original, turn.interpretation] {
-        line.add(" {span.track} {span.start} {span.end}")
-      }
+      add_turn(edit line, turn)
     }
+    :extend(seal, turns) => line.add("EXTEND {name} {seal} {turns.size}")
     :unseal(seal) => line.add("UNSEAL {name} {seal}")
     :clear(seal, person) => line.add("CLEAR {name} {seal} {person}")
     :revoke(seal, person) => line.add("REVOKE {name} {seal} {person}")
   }
 
   Log.line(line)
+  listed = listed_turns(amendment)
+  for done, turn in listed {
+    line = "{now} turn {done + 1} of {listed.size}:"
+    add_turn(edit line, turn)
+    Log.line(line)
+  }
+}
+
+fn listed_turns(amendment: Amendment) -> [Turn] {
+  match amendment {
+    :extend(_, turns) => turns
+    :seal(..) | :unseal(..) | :clear(..) | :revoke(..) => []
+  }
+}
+
+fn add_turn(edit line: LogLine, turn: Turn) {
+  for span in [turn.original, turn.interpretation] {
+    line.add(" {span.track} {span.start} {span.end}")
+  }
 }
 
 fn save(name: Name, write: Write) -> Int {

@@ -324,6 +324,119 @@ test "seals that are made at once are all kept, and only one of them gets a cont
   })
 }
 
+// ## Seals of many turns
+
+// Returns a command with its count of turns, and then a line for each.
+fn with_turns(command: Str, turns: [Str]) -> Text {
+  "{command} {turns.size}{turns.map(turn => "\n{turn}").join("")}"
+}
+
+const juicio = [
+  ("quechua", "AaBb CcDd EeFf GgHh"),
+  ("spanish", "IiJj KkLl MmNn OoPp"),
+  ("sala", "QqRr SsTt UuVv WwXx"),
+]
+
+const juicio_as_recorded = ["AaBb CcDd EeFf GgHh", "IiJj KkLl MmNn OoPp", "QqRr SsTt UuVv WwXx"]
+const juicio_without_child = ["..Bb CcDd ..Ff GgHh", "Ii.. KkLl Mm.. ..Pp", "..Rr SsTt UuVv WwXx"]
+const extend_child = "EXTEND juicio child 2\nquechua 4 5 spanish 5 7\nsala 0 1 spanish 1 2"
+
+// Leaves `child` with three turns, and Ana cleared for it, at version 3.
+fn publish_juicio() {
+  expect send("rosa", "CREATE juicio 2 8 quechua spanish sala") == "OK 4"
+  for (track, pieces) in juicio {
+    for index, piece in pieces.words().list() {
+      expect put("rosa", "juicio {track} {index}", piece) == "OK {index}"
+    }
+  }
+
+  expect send("rosa", "PUBLISH juicio") == "OK published"
+  expect send("rosa", "SEAL juicio child quechua 0 1 spanish 1 2") == "OK 1"
+  expect send("rosa", "CLEAR juicio child ana") == "OK 2"
+  expect send("rosa", extend_child) == "OK 3"
+}
+
+fn expect_to_hear(person: Str, tracks: [Str]) {
+  for at, (track, _) in juicio {
+    expect [0, 1, 2, 3].map(index => get(person, "juicio {track} {index}")).join(" ") == tracks[at]
+  }
+}
+
+test "a seal withholds every turn, and CLEAR, REVOKE and UNSEAL act on them all" {
+  with_server(() => {
+    publish_juicio()
+    expect_to_hear("ana", juicio_as_recorded)
+    expect_to_hear("rosa", juicio_without_child)
+
+    expect send("rosa", "CLEAR juicio child rosa") == "OK 4"
+    expect_to_hear("rosa", juicio_as_recorded)
+    expect send("rosa", "REVOKE juicio child ana") == "OK 5"
+    expect_to_hear("ana", juicio_without_child)
+    expect send("rosa", "UNSEAL juicio child") == "OK 6"
+    expect_to_hear("ana", juicio_as_recorded)
+  })
+}
+
+test "an EXTEND or a SEAL of turns that the seal already has changes nothing" {
+  with_server(() => {
+    publish_juicio()
+    expect send("rosa", extend_child) == "OK 3"
+    expect send("rosa", "SEAL juicio child quechua 0 1 spanish 1 2") == "OK 3"
+    expect send("rosa", "SEAL juicio child quechua 4 5 spanish 5 7") == "OK 3"
+    expect send("rosa", "SEAL juicio child quechua 2 3 spanish 3 4") == "ERR exists"
+    expect send("rosa", "ORDER juicio") == """
+      OK 3 3
+      child quechua 0 1 spanish 1 2 ana
+      child sala 0 1 spanish 1 2 ana
+      child quechua 4 5 spanish 5 7 ana
+      """
+  })
+}
+
+test "ORDER sorts by passage, then by the spoken start as a number, and then by bytes" {
+  with_server(() => {
+    expect send("rosa", "CREATE h 4 200 a b") == "OK 50"
+    expect send("rosa", "SEAL h p! a 0 1 b 0 1") == "OK 1"
+    expect send("rosa", "SEAL h p a 10 11 b 10 11") == "OK 2"
+    turns = ["b 9 10 a 9 10", "a 9 20 b 9 10", "a 9 100 b 9 10", "a 009 20 b 9 10"]
+    expect send("rosa", with_turns("EXTEND h p", turns)) == "OK 3"
+    expect send("rosa", "ORDER h") == """
+      OK 3 5
+      p a 9 100 b 9 10
+      p a 9 20 b 9 10
+      p b 9 10 a 9 10
+      p a 10 11 b 10 11
+      p! a 0 1 b 0 1
+      """
+  })
+}
+
+test "a refused EXTEND gets the first error that applies, changes nothing and isn't logged" {
+  (good, backward, too_long) =
+    ("quechua 2 3 spanish 3 4", "quechua 6 7 spanish 5 6", "quechua 6 7 spanish 7 9")
+  with_server(() => {
+    publish_juicio()
+    since = checkpoint()
+    for (person, request, reply) in [
+      ("rosa", with_turns("EXTEND juicio child", [good, backward]), "ERR link"),
+      ("rosa", with_turns("EXTEND juicio child", [good, too_long]), "ERR range"),
+      ("rosa", with_turns("EXTEND juicio child", [backward, too_long]), "ERR link"),
+      ("rosa", with_turns("EXTEND juicio child", [too_long, backward]), "ERR range"),
+      ("rosa", with_turns("EXTEND juicio nobody", [good]), "ERR missing"),
+      ("rosa", with_turns("EXTEND juicio nobody", [backward]), "ERR missing"),
+      ("rosa", with_turns("EXTEND other child", [good]), "ERR missing"),
+      ("ana", with_turns("EXTEND juicio child", [good]), "ERR denied"),
+      ("ana", with_turns("EXTEND other child", [backward]), "ERR denied"),
+    ] {
+      expect send(person, request) == reply
+      expect send(person, "INFO juicio") == "OK 3 published 2 8 4 quechua spanish sala"
+    }
+
+    expect_to_hear("rosa", juicio_without_child)
+    expect since.log_lines().is_empty()
+  })
+}
+
 // ## Stored seals
 
 // The last build whose seals had just one turn wrote this journal, so don't make it again. It has
@@ -343,6 +456,18 @@ test "seals that an earlier build stored keep their stretches, clearances and ve
     expect send("rosa", "ORDER mono") == "OK 2 2\np sala 0 1 sala 2 3\nq sala 3 4 sala 3 4"
     expect get("ana", "demo quechua 0") == "AaBb" and get("ana", "demo spanish 1") == "GgHh"
     expect get("beto", "demo quechua 0") == "..Bb" and get("beto", "demo spanish 1") == "..Hh"
+  })
+}
+
+test "a seal that an earlier build stored can be extended" {
+  with_old_seals(() => {
+    expect send("rosa", "EXTEND demo witness 1\nquechua 2 3 spanish 3 4") == "OK 5"
+    expect send("rosa", "EXTEND mono p 1\nsala 1 2 sala 1 2") == "OK 3"
+    for _ in 0..2 {
+      expect get("ana", "demo quechua 1") == "CcDd" and get("rosa", "demo quechua 1") == "..Dd"
+      expect get("ana", "mono sala 0") == "...."
+      restart_after_power_loss()
+    }
   })
 }
 
@@ -372,6 +497,23 @@ test "each accepted amendment is logged with its time, clerk, arguments and vers
       since = checkpoint()
       expect send("rosa", line) == "OK {version}"
       expect amendments_since(since) == ["amendment by rosa to version {version}: {line}"]
+    }
+  })
+}
+
+test "an EXTEND is logged with every turn that was sent, even those that it skipped" {
+  turns = ["quechua 2 3 spanish 3 4", "quechua 0 1 spanish 2 3", "quechua 2 3 spanish 3 4"]
+  with_server(() => {
+    publish_demo()
+    for _ in 0..2 {
+      since = checkpoint()
+      expect send("rosa", with_turns("EXTEND demo witness", turns)) == "OK 2"
+      expect amendments_since(since) == [
+        "amendment by rosa to version 2: EXTEND demo witness 3",
+        "turn 1 of 3: quechua 2 3 spanish 3 4",
+        "turn 2 of 3: quechua 0 1 spanish 2 3",
+        "turn 3 of 3: quechua 2 3 spanish 3 4",
+      ]
     }
   })
 }
@@ -430,6 +572,15 @@ test "no name can forge a line of the log, or is cut short in it" {
     expect amendments_since(since) == List.filled_by(4, done => {
       "amendment by @ to version {done + 1}: {lines[done]}".replace("@", "\"{shown}\"")
     })
+
+    expect send("new", "SEAL @ @ @ 0 1 @ 2 3".replace("@", name)) == "OK 5"
+    for (command, version) in [("EXTEND @ @ 1", 6)] {
+      before = checkpoint()
+      turn = "@ 0 1 @ 0 {version - 5}"
+      expect send("new", "{command}\n{turn}".replace("@", name)) == "OK {version}"
+      logged = ["amendment by @ to version {version}: {command}", "turn 1 of 1: {turn}"]
+      expect amendments_since(before) == logged.map(line => line.replace("@", "\"{shown}\""))
+    }
   })
 }
 
@@ -980,6 +1131,14 @@ test "a malformed line closes the connection, and the lines after it aren't run"
     "SEAL h p quechua 1 3 spanish 1099511627777 1099511627778",
     "SEAL h p quechua 3 3 spanish 4 5",
     "SEAL h p quechua 1 3 spanish 5 4",
+    "EXTEND h p",
+    "EXTEND h p 0",
+    "EXTEND h p -1",
+    "EXTEND h p 1",
+    "EXTEND h p 2001{"\nquechua 1 3 spanish 4 5".repeat(2_001)}",
+    "EXTEND h p 2\nquechua 1 3 spanish 4 5\nquechua 3 3 spanish 4 5",
+    "EXTEND h p 1\nquechua 1 3 spanish 4 5 ana",
+    "EXTEND h p 1\nquechua 1 {"0".repeat(5_000)}3 spanish 4 5",
     "REPAIR h quechua 3601",
     "REPAIR h quechua 1",
     "INFO {"h".repeat(129)}",
@@ -1003,7 +1162,12 @@ test "a line that isn't UTF-8 is malformed" {
 }
 
 test "a connection is closed after a minute's silence in a request, or five between requests" {
-  unfinished = each("INF", "REPAIR h quechua 2\n", "PUT h quechua 0 8 {digest_of("")}\n")
+  unfinished = each(
+    "INF",
+    "REPAIR h quechua 2\n",
+    "EXTEND h p 2\nquechua 1 3 spanish 4 5\n",
+    "PUT h quechua 0 8 {digest_of("")}\n",
+  )
   with_server(() => {
     expect not write_bytes("rosa", unfinished, 55s).is_closed()
     expect write_bytes("rosa", "", 10s).is_closed()

@@ -4,11 +4,14 @@ import ./layout { Layout, Span }
 import ./names { Name }
 import ./rejection { Rejection }
 
-const max_turns = 2_000  // In an order, over all of its seals.
+pub const max_turns = 2_000  // In an order, over all of its seals.
 const max_cleared = 100
 
 // What was said, and where it's said again in the other language. They're sealed as one.
 pub data Turn { original: Span, interpretation: Span }
+
+// The turns of one request, as they were sent, so some may be repeated.
+pub type Turns = List<Turn> where 1 <= it.size <= max_turns
 
 // The turns may overlap. Whoever is cleared is cleared for all of them.
 pub data Seal { turns: Set<Turn>, cleared: Set<Text> = Set() }
@@ -34,6 +37,7 @@ pub Order is store.Row
 
 pub type Amendment =
   | seal(name: Name, turn: Turn)
+  | extend(name: Name, turns: Turns)
   | unseal(name: Name)
   | clear(name: Name, person: Name)
   | revoke(name: Name, person: Name)
@@ -107,6 +111,7 @@ pub fn Order.amend(edit self, layout: Layout, amendment: Amendment) {
 
   match amendment {
     :seal(name, turn) => @seal(layout, name, turn)
+    :extend(name, turns) => @extend(layout, name, turns)
     :unseal(name) => @unseal(name)
     :clear(name, person) => @clear(name, person)
     :revoke(name, person) => @revoke(name, person)
@@ -134,6 +139,9 @@ pub spec fn Amendment.takes(self, before: Seal?, after: Seal?) -> Bool {
   match (self, before, after) {
     (:seal(_, turn), none, some(now)) => now.has_just([turn]) and now.cleared.is_empty()
     (:seal(_, turn), some(was), some(now)) => was.turns.has(turn) and now == was
+    (:extend(_, turns), some(was), some(now)) => now.cleared == was.cleared and every turn: Turn {
+      now.turns.has(turn) == (was.turns.has(turn) or turns.has(turn))
+    }
     (:unseal(_), some(_), none) => true
     (:clear(_, person), some(was), some(now)) => now.turns == was.turns and every other: Text {
       now.cleared.has(other) == (was.cleared.has(other) or other == person)
@@ -151,7 +159,7 @@ spec fn Seal.has_just(self, listed: [Turn]) -> Bool {
 
 pub spec fn Amendment.name(self) -> Str {
   match self {
-    :seal(name, _) | :unseal(name) | :clear(name, _) | :revoke(name, _) => name
+    :seal(name, _) | :extend(name, _) | :unseal(name) | :clear(name, _) | :revoke(name, _) => name
   }
 }
 
@@ -172,6 +180,19 @@ fn Order.seal(edit self, layout: Layout, name: Name, turn: Turn) {
 
   if @turn_count() >= max_turns { fail Rejection.full }
   @seals[name] = Seal { turns: Set.of([turn]) }
+}
+
+fn Order.extend(edit self, layout: Layout, name: Name, turns: Turns) {
+  seal = @seals.get(name) else fail Rejection.missing
+  for turn in turns { turn.check(layout) }
+  @replace_turns(name, seal.turns.union(Set.of(turns)))
+}
+
+fn Order.replace_turns(edit self, name: Name, take turns: Set<Turn>) {
+  require @seals.has(name)
+
+  if @turn_count() - @seals[name].turns.size + turns.size > max_turns { fail Rejection.full }
+  @seals[name].turns = turns
 }
 
 fn Order.turn_count(self) -> Int { @seals.map((_, seal) => seal.turns.size).sum() }

@@ -12,6 +12,44 @@ test "a full order refuses a new seal, and still accepts a repeat" {
   order.amend(hearing, :seal("p0", turn))
 }
 
+fn numbered_turns(from: Int, to: Int) -> Turns {
+  List.filled_by(to - from, offset => {
+    span = Span { track: "a", start: from + offset, end: from + offset + 1 }
+    Turn { original: span, interpretation: span }
+  })
+}
+
+const long_hearing: Layout = Layout { rate: 1, length: 3_000, tracks: ["a"] }
+
+// Returns an order whose seal "p" has the turns 0 to 1,997, and whose seal "q" has the turn 0.
+fn order_with_room_for_one() -> Order {
+  var order = Order()
+  for name in ["p", "q"] {
+    order.amend(long_hearing, :seal(name, numbered_turns(0, 1)[0]))
+  }
+
+  order.amend(long_hearing, :extend("p", numbered_turns(0, 1_998)))
+  order
+}
+
+test "an order holds 2,000 turns over all of its seals, and only new ones take room" {
+  var order = order_with_room_for_one()
+  expect order.amend(long_hearing, :extend("q", numbered_turns(1, 3))) fails :full
+  expect order == order_with_room_for_one()
+
+  for _ in 0..2 {
+    order.amend(long_hearing, :extend("q", numbered_turns(0, 2) + numbered_turns(1, 2)))
+  }
+
+  expect order.amend(long_hearing, :extend("q", numbered_turns(2, 3))) fails :full
+  expect order.amend(long_hearing, :extend("q", numbered_turns(2_999, 3_001))) fails :range
+  expect order.amend(long_hearing, :seal("r", numbered_turns(0, 1)[0])) fails :full
+  order.amend(long_hearing, :seal("p", numbered_turns(7, 8)[0]))
+
+  order.amend(long_hearing, :unseal("q"))
+  order.amend(long_hearing, :extend("p", numbered_turns(0, 2_000)))
+}
+
 test "a hundred people can be cleared for a passage" {
   var order = Order()
   order.amend(hearing, :seal("p", turn))

@@ -4,7 +4,7 @@ import server/listener
 import ./delivery { Held }
 import ./layout { Layout, Length, max_piece_size, Position, Rate, Span, Tracks }
 import ./names { Name }
-import ./orders { Turn }
+import ./orders { max_turns, Turn, Turns }
 import ./pieces { Digest }
 import ./rejection { Rejection }
 import ./state { Write }
@@ -47,6 +47,10 @@ pub fn read_request(edit connection: listener.Connection) -> Request {
     ["PUBLISH", recording] => :write(parse_name(recording), :publish)
     ["SEAL", recording, name, ..] =>
       :write(parse_name(recording), :amend(:seal(parse_name(name), parse_turn(words[3..]))))
+    ["EXTEND", recording, name, count] => :write(
+      parse_name(recording),
+      :amend(:extend(parse_name(name), read_turns(edit connection, parse_number(count)))),
+    )
     ["UNSEAL", recording, name] => :write(parse_name(recording), :amend(:unseal(parse_name(name))))
     ["CLEAR", recording, name, person] =>
       :write(parse_name(recording), :amend(:clear(parse_name(name), parse_name(person))))
@@ -82,6 +86,17 @@ fn read_held(edit connection: listener.Connection, count: Int) -> List<Held> {
   }
 
   held
+}
+
+fn read_turns(edit connection: listener.Connection, count: Int) -> Turns {
+  if not 1 <= count <= max_turns { fail Rejection.bad }
+  var turns = List<Turn>()
+  for _ in 0..count {
+    line = connection.read_line(max_line_size)
+    turns.push(parse_turn(split_words(line)))
+  }
+
+  turns
 }
 
 fn split_words(line: [u8]) -> List<Str> { (line.utf8() else fail Rejection.bad).split(' ').list() }
