@@ -117,6 +117,7 @@ fn log_amendment(clerk: Caller, name: Name, amendment: Amendment, version: Int) 
       add_turn(edit line, turn)
     }
     :extend(seal, turns) => line.add("EXTEND {name} {seal} {turns.size}")
+    :recut(seal, based_on, turns) => line.add("RECUT {name} {seal} {based_on} {turns.size}")
     :unseal(seal) => line.add("UNSEAL {name} {seal}")
     :clear(seal, person) => line.add("CLEAR {name} {seal} {person}")
     :revoke(seal, person) => line.add("REVOKE {name} {seal} {person}")
@@ -133,7 +134,7 @@ fn log_amendment(clerk: Caller, name: Name, amendment: Amendment, version: Int) 
 
 fn listed_turns(amendment: Amendment) -> [Turn] {
   match amendment {
-    :extend(_, turns) => turns
+    :extend(_, turns) | :recut(_, _, turns) => turns
     :seal(..) | :unseal(..) | :clear(..) | :revoke(..) => []
   }
 }

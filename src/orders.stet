@@ -38,6 +38,7 @@ pub Order is store.Row
 pub type Amendment =
   | seal(name: Name, turn: Turn)
   | extend(name: Name, turns: Turns)
+  | recut(name: Name, based_on: Int, turns: Turns)  // based_on is the version that the clerk saw.
   | unseal(name: Name)
   | clear(name: Name, person: Name)
   | revoke(name: Name, person: Name)
@@ -81,11 +82,15 @@ pub fn Order.silences(self, person: Str, span: Span) -> List<Span> {
 
 // ## Amendments
 
-pub fn Order.amend(edit self, layout: Layout, amendment: Amendment) {
-  // Nobody gets to hear more, unless a seal is lifted or they're the one who is being cleared.
+// `version` is the order's current one.
+pub fn Order.amend(edit self, layout: Layout, version: Int, amendment: Amendment) {
+  // Nobody gets to hear more, unless a seal is lifted, or is recut by a clerk who has seen the
+  // current version, or they're the one who is being cleared.
   claim every person: Text, track: Text, sample: Int {
     if (old self).withholds(person, track, sample) and not @withholds(person, track, sample) {
-      amendment is :unseal(_) or (amendment is :clear(_, cleared) and cleared == person)
+      amendment is :unseal(_)
+        or (amendment is :recut(_, based_on, _) and based_on == version)
+        or (amendment is :clear(_, cleared) and cleared == person)
     }
   }
 
@@ -104,7 +109,7 @@ pub fn Order.amend(edit self, layout: Layout, amendment: Amendment) {
 
   // An amendment that's accepted does just what it says, and one that isn't does nothing.
   claim if succeeds {
-    amendment.takes((old @seals).get(amendment.name()), @seals.get(amendment.name()))
+    amendment.takes(version, (old @seals).get(amendment.name()), @seals.get(amendment.name()))
   } else {
     self == old self
   }
@@ -112,6 +117,7 @@ pub fn Order.amend(edit self, layout: Layout, amendment: Amendment) {
   match amendment {
     :seal(name, turn) => @seal(layout, name, turn)
     :extend(name, turns) => @extend(layout, name, turns)
+    :recut(name, based_on, turns) => @recut(layout, name, turns, is_current: based_on == version)
     :unseal(name) => @unseal(name)
     :clear(name, person) => @clear(name, person)
     :revoke(name, person) => @revoke(name, person)
@@ -120,7 +126,13 @@ pub fn Order.amend(edit self, layout: Layout, amendment: Amendment) {
 
 // **Any stretch of any recording can be sealed,** while its order has room. This shows how, for the
 // prover, and nothing calls it.
-pub fn any_stretch_can_be_sealed(edit order: Order, layout: Layout, name: Name, stretch: Span) {
+pub fn any_stretch_can_be_sealed(
+  edit order: Order,
+  layout: Layout,
+  version: Int,
+  name: Name,
+  stretch: Span,
+) {
   require layout.tracks.has(stretch.track) and stretch.end <= layout.length
   require order.seals.values().sum(seal => seal.turns.size) < 2_000 and not order.seals.has(name)
 
@@ -131,17 +143,20 @@ pub fn any_stretch_can_be_sealed(edit order: Order, layout: Layout, name: Name, 
 
   track = layout.tracks.first_where(other => other != stretch.track) else stretch.track
   turn = Turn { original: stretch, interpretation: Span { ..stretch, track } }
-  order.amend(layout, :seal(name, turn))
+  order.amend(layout, version, :seal(name, turn))
 }
 
-// What an amendment means: whether it takes the seal that it names from `before` to `after`.
-pub spec fn Amendment.takes(self, before: Seal?, after: Seal?) -> Bool {
+// What an amendment means: whether it takes the seal that it names from `before` to `after`, in an
+// order that was at this version.
+pub spec fn Amendment.takes(self, version: Int, before: Seal?, after: Seal?) -> Bool {
   match (self, before, after) {
     (:seal(_, turn), none, some(now)) => now.has_just([turn]) and now.cleared.is_empty()
     (:seal(_, turn), some(was), some(now)) => was.turns.has(turn) and now == was
     (:extend(_, turns), some(was), some(now)) => now.cleared == was.cleared and every turn: Turn {
       now.turns.has(turn) == (was.turns.has(turn) or turns.has(turn))
     }
+    (:recut(_, based_on, turns), some(was), some(now)) =>
+      now.cleared == was.cleared and now.has_just(turns) and (based_on == version or now == was)
     (:unseal(_), some(_), none) => true
     (:clear(_, person), some(was), some(now)) => now.turns == was.turns and every other: Text {
       now.cleared.has(other) == (was.cleared.has(other) or other == person)
@@ -159,7 +174,12 @@ spec fn Seal.has_just(self, listed: [Turn]) -> Bool {
 
 pub spec fn Amendment.name(self) -> Str {
   match self {
-    :seal(name, _) | :extend(name, _) | :unseal(name) | :clear(name, _) | :revoke(name, _) => name
+    :seal(name, _)
+      | :extend(name, _)
+      | :recut(name, _, _)
+      | :unseal(name)
+      | :clear(name, _)
+      | :revoke(name, _) => name
   }
 }
 
@@ -186,6 +206,16 @@ fn Order.extend(edit self, layout: Layout, name: Name, turns: Turns) {
   seal = @seals.get(name) else fail Rejection.missing
   for turn in turns { turn.check(layout) }
   @replace_turns(name, seal.turns.union(Set.of(turns)))
+}
+
+// One that changes nothing needn't be current, so that it can be sent again after a lost reply.
+fn Order.recut(edit self, layout: Layout, name: Name, turns: Turns, is_current: Bool) {
+  seal = @seals.get(name) else fail Rejection.missing
+  wanted = Set.of(turns)
+  if wanted == seal.turns { return }
+  if not is_current { fail Rejection.stale }
+  for turn in turns { turn.check(layout) }
+  @replace_turns(name, wanted)
 }
 
 fn Order.replace_turns(edit self, name: Name, take turns: Set<Turn>) {

@@ -51,6 +51,16 @@ pub fn read_request(edit connection: listener.Connection) -> Request {
       parse_name(recording),
       :amend(:extend(parse_name(name), read_turns(edit connection, parse_number(count)))),
     )
+    ["RECUT", recording, name, version, count] => :write(
+      parse_name(recording),
+      :amend(
+        :recut(
+          parse_name(name),
+          parse_number(version),
+          read_turns(edit connection, parse_number(count)),
+        )
+      ),
+    )
     ["UNSEAL", recording, name] => :write(parse_name(recording), :amend(:unseal(parse_name(name))))
     ["CLEAR", recording, name, person] =>
       :write(parse_name(recording), :amend(:clear(parse_name(name), parse_name(person))))

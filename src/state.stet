@@ -114,7 +114,7 @@ pub fn State.apply(edit self, name: Name, write: Write) -> Int {
         and recording == name
         and write is :amend(amendment)
         and amendment.name() == passage {
-      amendment.takes(was, now)
+      amendment.takes((old self).version_of(name), was, now)
     } else {
       now == was
     }
@@ -148,6 +148,8 @@ pub fn State.apply(edit self, name: Name, write: Write) -> Int {
 
 spec fn State.is_published(self, name: Name) -> Bool { @recordings.row(name)?.is_published == true }
 
+spec fn State.version_of(self, name: Name) -> Int { @recordings.row(name)?.version else 0 }
+
 spec fn State.seal_of(self, recording: Name, passage: Str) -> Seal? {
   (try @recordings.row(recording)).order.value.seals.get(passage)
 }
@@ -161,19 +163,30 @@ pub spec fn State.has_applied(self, before: State, name: Name, write: Write, ver
       and @pieces.row((name, track, index)) is some(piece)
       and piece.recorded() == bytes
     :publish => recording.is_published
-    :amend(amendment) =>
-      amendment.takes(before.seal_of(name, amendment.name()), @seal_of(name, amendment.name()))
+    :amend(amendment) => amendment.takes(
+      before.version_of(name),
+      before.seal_of(name, amendment.name()),
+      @seal_of(name, amendment.name()),
+    )
   }
 }
 
-// **A seal lasts.** It stays where it is until that very seal is lifted, and nobody is cleared for
-// it except by a CLEAR that names it and them.
+// **A seal lasts.** Each of its turns stays until that very seal is lifted, or a RECUT of it that
+// names the current version leaves that turn out. Nobody is cleared for it except by a CLEAR that
+// names it and them.
 pub spec fn State.keeps_seals(self, before: State, name: Name, write: Write) -> Bool {
   every recording: Name, passage: Text {
     is_lifted = recording == name and write is :amend(:unseal(lifted)) and lifted == passage
     if before.seal_of(recording, passage) is some(was) and not is_lifted {
       @seal_of(recording, passage) is some(now)
-        and now.turns.has_all(was.turns)
+        and every turn in was.turns {
+          now.turns.has(turn)
+            or (recording == name
+              and write is :amend(:recut(seal, based_on, turns))
+              and seal == passage
+              and based_on == before.version_of(recording)
+              and not turns.has(turn))
+        }
         and every person in now.cleared {
           was.cleared.has(person)
             or (recording == name
@@ -232,7 +245,7 @@ fn State.publish(edit self, name: Name) {
 fn State.amend(edit self, name: Name, amendment: Amendment) {
   recording = @recording(name)
   var order = copy recording.order.value
-  order.amend(recording.layout, amendment)
+  order.amend(recording.layout, recording.version, amendment)
   if order == recording.order.value { return }
 
   version = recording.version + 1
