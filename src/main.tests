@@ -518,6 +518,62 @@ test "one seal can hold all 2,000 of an order's turns" {
   })
 }
 
+test "of clerks who revise a seal at once, none drops a turn that they haven't seen" {
+  requests = [
+    "EXTEND h p 1\nquechua 1 2 spanish 1 2",
+    "RECUT h p 1 1\nquechua 2 3 spanish 2 3",
+    "RECUT h p 1 1\nquechua 3 4 spanish 3 4",
+  ]
+  with_server(() => {
+    expect send("rosa", "CREATE h 4 10 quechua spanish") == "OK 3"
+    expect send("rosa", "SEAL h p quechua 0 1 spanish 0 1") == "OK 1"
+    for desk in 0..3 {
+      expect send("desk-{desk}", "AUTH {token_of("rosa")}") == "OK rosa clerk"
+    }
+
+    replies =
+      simulate(only: [], () => tasks.map_index(3, desk => send("desk-{desk}", requests[desk])))
+    (version, starts) = match replies.join(", ") {
+      "OK 2, ERR stale, ERR stale" => (2, [0, 1])
+      "OK 3, OK 2, ERR stale" => (3, [1, 2])
+      "OK 3, ERR stale, OK 2" => (3, [1, 3])
+      else => panic("no order of the three gives {replies}")
+    }
+
+    lines = starts.map(at => "\np quechua {at} {at + 1} spanish {at} {at + 1}")
+    expect send("rosa", "ORDER h") == "OK {version} 2{lines.join("")}"
+  })
+}
+
+test "what's withheld before and after a RECUT isn't sent during it" {
+  with_server(() => {
+    publish_hearing()
+    expect send("rosa", "SEAL h p quechua 0 2 spanish 4 5") == "OK 1"
+    (heard, reply) = simulate(
+      only: [],
+      () => tasks.all(
+        () => List.filled_by(3, _ => get("ana", "h quechua 0")),
+        () => send("rosa", "RECUT h p 1 2\nquechua 2 3 spanish 4 5\nquechua 1 2 spanish 4 5"),
+      ),
+    )
+    expect reply == "OK 2"
+    expect heard.all(piece => piece is "....CcDd" | "Aa....Dd")
+    expect get("ana", "h quechua 0") == "Aa....Dd"
+  })
+}
+
+test "an EXTEND or a RECUT whose last turn never arrives changes nothing" {
+  command = each("EXTEND juicio child", "RECUT juicio child 3")
+  with_server(() => {
+    publish_juicio()
+    unfinished = "{command} 2\nquechua 2 3 spanish 3 4\nquechua 6 7 spanish 7 8"
+    expect write_bytes("rosa", unfinished, 1s).bytes().is_empty()
+    expect_to_hear("beto", juicio_without_child)
+    reconnect()
+    expect_to_hear("beto", juicio_without_child)
+  })
+}
+
 // ## Stored seals
 
 // The last build whose seals had just one turn wrote this journal, so don't make it again. It has
@@ -1286,6 +1342,26 @@ test "whatever fails, both halves of a passage are sealed or neither, and a conf
   })
 }
 
+test "whatever fails, an EXTEND or a RECUT happens whole or not at all, and a confirmed one is kept" {
+  (command, kept) = each(("EXTEND h p", "p quechua 0 2 spanish 4 5 beto\n"), ("RECUT h p 2", ""))
+  before = "OK 2 1\np quechua 0 2 spanish 4 5 beto"
+  after = "OK 3 {2 + kept.count("\n")}\n{kept}"
+    + "p quechua 1 3 spanish 4 6 beto\np quechua 8 9 spanish 9 10 beto"
+  with_server(() => {
+    publish_hearing()
+    expect send("rosa", "SEAL h p quechua 0 2 spanish 4 5") == "OK 1"
+    expect send("rosa", "CLEAR h p beto") == "OK 2"
+    request = with_turns(command, ["quechua 1 3 spanish 4 6", "quechua 8 9 spanish 9 10"])
+    reply = simulate(() => send("rosa", request))
+
+    reconnect()
+    order = send("rosa", "ORDER h")
+    expect order == after or (order == before and reply != "OK 3")
+    expect send("rosa", request) == "OK 3"
+    expect send("rosa", "ORDER h") == after
+  })
+}
+
 test "whatever fails, a piece and its fingerprint change together, and a confirmed piece is kept" {
   with_server(() => {
     upload_hearing()
@@ -1330,8 +1406,12 @@ test "an UNSEAL that failed can't come back after a crash and undo a later SEAL"
 
 // A clerk takes either answer to mean that the first one was saved.
 test "a repeated amendment isn't answered until the first one is on the disk" {
-  (line, answer) =
-    each(("SEAL h q quechua 0 1 spanish 0 1", "OK 3\n"), ("REVOKE h p ana", "ERR person\n"))
+  (line, answer) = each(
+    ("SEAL h q quechua 0 1 spanish 0 1", "OK 3\n"),
+    ("EXTEND h p 1\nquechua 0 1 spanish 0 1", "OK 3\n"),
+    ("RECUT h p 2 1\nquechua 0 1 spanish 0 1", "OK 3\n"),
+    ("REVOKE h p ana", "ERR person\n"),
+  )
   with_server(() => {
     publish_hearing()
     expect send("rosa", "SEAL h p quechua 8 9 spanish 9 10") == "OK 1"
