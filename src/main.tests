@@ -1429,40 +1429,70 @@ test "a repeated amendment isn't answered until the first one is on the disk" {
 
 // ## Against a model
 
-// The model is written from SPEC.md, and calls nothing of the server's. It looks at one sample at a
-// time.
-type ModelSeal { samples: Set<(Text, Int)>, cleared: Set<Text> = Set() }
+// The model is written from SPEC.md and the tickets, and calls nothing of the server's. It looks at
+// one sample at a time.
+type ModelTurn { line: Text, samples: List<(Text, Int)> }
+type ModelSeal { turns: Set<ModelTurn>, cleared: Set<Text> = Set() }
+
+// Each stretch is a track, a start and an end.
+fn ModelTurn.new(stretches: [(Str, Int, Int)]) -> ModelTurn {
+  ModelTurn {
+    line: stretches.map(((track, from, to)) => "{track} {from} {to}").join(" "),
+    samples: stretches.flat_map(((track, from, to)) => {
+      List.filled_by(to - from, offset => (Text(track), from + offset))
+    }),
+  }
+}
+
+fn ModelSeal.hides(self, sample: (Text, Int), person: Str) -> Bool {
+  @turns.any(turn => turn.samples.has(sample)) and not @cleared.has(person)
+}
 
 fn model_piece(seals: Map<Int, ModelSeal>, person: Str, track: Str, index: Int) -> Text {
   recorded = if track == "quechua" { quechua[index] } else { spanish[index] }
   var piece = ""
   for offset in 0..recorded.size / 2 {
     sample = (Text(track), 4 * index + offset)
-    is_sealed = seals.any((_, seal) => seal.samples.has(sample) and not seal.cleared.has(person))
+    is_sealed = seals.any((_, seal) => seal.hides(sample, person))
     piece.add(if is_sealed { ".." } else { recorded[2 * offset..2 * offset + 2] })
   }
 
   piece
 }
 
-fn seal_at_random(edit seals: Map<Int, ModelSeal>, name: Int) {
+fn random_turn() -> ModelTurn {
   (spoken, interpreted) = sim.one_of([("quechua", "spanish"), ("spanish", "quechua")])
   start = Sim.below(10)
   later = start + Sim.below(10 - start)
-  var line = "SEAL h {name}", samples = Set<(Text, Int)>()
-  for (track, from) in [(spoken, start), (interpreted, later)] {
-    to = from + 1 + Sim.below(10 - from)
-    line.add(" {track} {from} {to}")
-    for sample in from..to { samples.add((track, sample)) }
-  }
-
-  expect send("rosa", line).starts_with("OK ")
-  seals[name] = ModelSeal { samples }
+  ModelTurn([
+    (spoken, start, start + 1 + Sim.below(10 - start)),
+    (interpreted, later, later + 1 + Sim.below(10 - later)),
+  ])
 }
 
-fn amend_at_random(edit seals: Map<Int, ModelSeal>) {
+// Sends nothing, and returns false, if that wouldn't make a new version.
+fn revise_at_random(edit seal: ModelSeal, name: Int, version: Int) -> Bool {
+  turns = List.filled_by(1 + Sim.below(2), _ => random_turn())
+  if seal.turns.has_all(Set.of(turns)) { return false }
+
+  is_recut = Sim.below(2) == 0
+  command = if is_recut { "RECUT h {name} {version}" } else { "EXTEND h {name}" }
+  expect send("rosa", with_turns(command, turns.map(turn => turn.line[..]))).starts_with("OK ")
+  if is_recut { seal.turns.clear() }
+  seal.turns.extend(turns)
+  true
+}
+
+fn amend_at_random(edit seals: Map<Int, ModelSeal>, version: Int) {
   name = Sim.below(3)
-  if not seals.has(name) { return seal_at_random(edit seals, name) }
+  if not seals.has(name) {
+    turn = random_turn()
+    expect send("rosa", "SEAL h {name} {turn.line}").starts_with("OK ")
+    seals[name] = ModelSeal { turns: Set.of([turn]) }
+    return
+  }
+
+  if Sim.below(3) == 0 and revise_at_random(edit seals[name], name, version) { return }
   if Sim.below(3) == 0 {
     expect send("rosa", "UNSEAL h {name}").starts_with("OK ")
     seals.swap_remove(name)
@@ -1483,7 +1513,7 @@ test "pieces that were fetched under any mix of orders are silenced and repaired
     simulate(only: [], () => {
       var seals = Map<Int, ModelSeal>(), downloads = Map<(Text, Text), Map<Int, Text>>()
       for version in 1..=30 {
-        amend_at_random(edit seals)
+        amend_at_random(edit seals, version - 1)
 
         (person, track) = (sim.one_of(["ana", "beto"]), sim.one_of(["quechua", "spanish"]))
         edit held = downloads.get_or_insert((person, track), Map())
@@ -1514,11 +1544,15 @@ type Person = rosa | ana | beto
 type Index = Int where 0 <= it <= 1
 type Sample = Int where 0 <= it <= 3
 
+type Starts { spoken: Sample, interpreted: Sample }
+
 type Action =
   | create
   | put(Track, Index)
   | publish
   | seal(name: Index, spoken: Sample, interpreted: Sample)
+  | extend(name: Index, first: Starts, second: Starts?)
+  | recut(name: Index, versions_behind: Index, first: Starts, second: Starts?)
   | unseal(name: Index)
   | clear(name: Index, Person)
   | revoke(name: Index, Person)
@@ -1549,8 +1583,7 @@ fn ModelHearing.heard(self, person: Person, track: Track, index: Int) -> Text {
   var piece = ""
   for offset in 0..@hearing.rate {
     sample = (Text(track.name), @hearing.rate * index + offset)
-    is_sealed =
-      @seals.any((_, seal) => seal.samples.has(sample) and not seal.cleared.has(person.name))
+    is_sealed = @seals.any((_, seal) => seal.hides(sample, person.name))
     piece.add(if is_sealed { ".." } else { @audio[(track, index)][2 * offset..2 * offset + 2] })
   }
 
@@ -1581,24 +1614,65 @@ fn ModelHearing.accept(edit self, is_change: Bool) -> Text {
 }
 
 // A stretch is two samples long, unless the track ends first.
-fn ModelHearing.seal(edit self, name: Int, spoken: Int, interpreted: Int) {
-  var line = "SEAL {@hearing.name} {name}", samples = Set<(Text, Int)>()
-  for (track, from) in [("quechua", spoken), ("spanish", interpreted)] {
-    to = min(from + 2, 2 * @hearing.rate)
-    line.add(" {track} {from} {to}")
-    for sample in from..to { samples.add((track, sample)) }
-  }
+fn ModelHearing.turn(self, spoken: Int, interpreted: Int) -> ModelTurn {
+  ModelTurn([
+    ("quechua", spoken, min(spoken + 2, 2 * @hearing.rate)),
+    ("spanish", interpreted, min(interpreted + 2, 2 * @hearing.rate)),
+  ])
+}
 
+fn ModelHearing.seal(edit self, name: Int, spoken: Int, interpreted: Int) {
+  turn = @turn(spoken, interpreted)
   expected = if interpreted < spoken {
     "ERR link"
   } else if @seals.get(name) is some(earlier) {
-    if earlier.samples == samples { "OK {@version}" } else { "ERR exists" }
+    if earlier.turns.has(turn) { "OK {@version}" } else { "ERR exists" }
   } else {
-    @seals[name] = ModelSeal { samples }
+    @seals[name] = ModelSeal { turns: Set.of([turn]) }
     @accept(true)
   }
 
-  expect send("rosa", line) == expected
+  expect send("rosa", "SEAL {@hearing.name} {name} {turn.line}") == expected
+}
+
+// It's a RECUT if it names a version, and otherwise an EXTEND.
+fn ModelHearing.revise(edit self, name: Int, named_version: Int?, first: Starts, second: Starts?) {
+  starts: List<Starts> = if second is some(other) { [first, other] } else { [first] }
+  turns = starts.map(start => @turn(start.spoken, start.interpreted))
+  command = match named_version {
+    some(version) => "RECUT {@hearing.name} {name} {version}"
+    none => "EXTEND {@hearing.name} {name}"
+  }
+
+  reply = send("rosa", with_turns(command, turns.map(turn => turn.line[..])))
+  seal = @seals.get(name) else {
+    expect reply == "ERR missing"
+    return
+  }
+
+  after = Set.of(if named_version is none { seal.turns.keys() + turns } else { turns })
+  is_change = after != seal.turns
+  if is_change and named_version is some(version) and version != @version {
+    expect reply == "ERR stale"
+  } else if starts.any(start => start.interpreted < start.spoken) {
+    expect reply == "ERR link"
+  } else {
+    @seals[name].turns = after
+    expect reply == @accept(is_change)
+  }
+}
+
+// Every number here has one digit, so sorting by bytes is enough.
+fn ModelHearing.check_order(self) {
+  var lines = List<Text>()
+  for name, seal in @seals {
+    for turn in seal.turns {
+      lines.push((["\n{name}", turn.line] + seal.cleared.keys().sorted()).join(" "))
+    }
+  }
+
+  expect send("rosa", "ORDER {@hearing.name}")
+    == "OK {@version} {lines.size}{lines.sorted().join("")}"
 }
 
 fn ModelHearing.act(edit self, action: Action, step: Int) {
@@ -1614,6 +1688,9 @@ fn ModelHearing.act(edit self, action: Action, step: Int) {
       @is_published = true
     }
     :seal(name, spoken, interpreted) => @seal(name, spoken, interpreted)
+    :extend(name, first, second) => @revise(name, none, first, second)
+    :recut(name, versions_behind, first, second) =>
+      @revise(name, @version - versions_behind, first, second)
     :unseal(name) => {
       expected = if @seals.swap_remove(name) is none { "ERR missing" } else { @accept(true) }
       expect send("rosa", "UNSEAL {recording} {name}") == expected
@@ -1660,6 +1737,7 @@ test "two recordings follow the model through any mix of requests" (steps: Steps
     for done, (hearing, action) in steps { models[Int(hearing)].act(action, done + 1) }
     for edit model in models {
       model.act(:publish, 0)
+      model.check_order()
       for person in Person.all {
         for track in Track.all { model.download(person, track) }
       }
