@@ -16,7 +16,8 @@ from hashlib import sha256
 
 PORT = int(os.environ["PORT"])
 CROWD = [f"person{number}" for number in range(200)]
-ROLES = {"rosa": 2, "ana": 1, "beto": 1} | {person: 1 for person in CROWD}
+LONG_NAMES = [f"{number:0128}" for number in range(100)]
+ROLES = {"rosa": 2, "ana": 1, "beto": 1} | {person: 1 for person in CROWD + LONG_NAMES}
 FEW_FILES = 256  # With this many file descriptors, the server has room for 160 connections.
 
 
@@ -59,6 +60,9 @@ class Client:
             raise Busy(line)
         assert reply[:1] == ["OK"], f"{line} gave {reply}"
         return reply[1:]
+
+    def ask_with_turns(self, command, turns):
+        return self.ask(f"{command} {len(turns)}", "".join(f"{turn}\n" for turn in turns).encode())
 
     def send(self, line):
         self.socket.sendall(f"{line}\n".encode())
@@ -127,6 +131,50 @@ def seal_an_hour(rng):
         clerk.ask(f"SEAL long p{number} quechua {start} {later} spanish {later} {end}")
         silence(spanish, later, end)
     return before, cut(spanish, rate)
+
+
+def check_largest_seal():
+    """Its names and numbers are as long as they can be, and so are its ORDER and its log."""
+    name, other, length = '"' * 128, "\\" * 128, 1 << 40
+    starts = range(length - 2_001, length)
+    turns = [f"{name} {start} {length} {other} {start} {length}" for start in starts]
+    clerk = Client("rosa")
+    clerk.ask(f"CREATE {name} 1 {length} {name} {other}")
+    clerk.ask(f"SEAL {name} {name} {turns[0]}")
+    for person in LONG_NAMES:
+        clerk.ask(f"CLEAR {name} {name} {person}")
+    assert clerk.ask_with_turns(f"EXTEND {name} {name}", turns[:-1]) == ["102"]
+    assert clerk.ask_with_turns(f"RECUT {name} {name} 102", turns[:0:-1]) == ["103"]
+
+    assert clerk.ask(f"ORDER {name}") == ["103", "2000"]
+    for turn in turns[1:]:
+        assert clerk.replies.readline().decode() == f"{name} {turn} {' '.join(LONG_NAMES)}\n"
+
+    logged = [line.split(" of 2000: ")[1] for line in open("server.log") if " of 2000: " in line]
+    unescaped = [line.replace('"', "").encode().decode("unicode_escape") for line in logged]
+    assert unescaped == [f"{turn}\n" for turn in turns[:-1] + turns[:0:-1]]
+
+
+def check_recuts_with_many_callers():
+    """The two cuts have no turn in common, but withhold the same samples of the track a."""
+    clerk = Client("rosa")
+    clerk.upload("busy", 4_000, {"a": b"Aa" * 4_000, "b": b"Bb" * 4_000})
+    cuts = [[f"a {i} {i + 1} b {i + lag} 3000" for i in range(2_000)] for lag in [0, 1]]
+    clerk.ask("SEAL busy p a 0 2000 b 0 3000")
+
+    def recut():
+        for version in range(1, 9):
+            clerk.ask_with_turns(f"RECUT busy p {version}", cuts[version % 2])
+
+    def listen(_):
+        client = Client("ana")
+        while not recutting.done():
+            assert client.get("busy", "a", 0) == bytes(4_000) + b"Aa" * 2_000
+
+    with ThreadPoolExecutor(9) as pool:
+        recutting = pool.submit(recut)
+        list(pool.map(listen, range(8)))
+        recutting.result()
 
 
 def check_repair(held, expected):
@@ -249,6 +297,8 @@ def main():
     server = start_server()
     try:
         check_largest_pieces_with_many_callers(rng)
+        check_largest_seal()
+        check_recuts_with_many_callers()
         before, after = seal_an_hour(rng)
 
         server.kill()
