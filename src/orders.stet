@@ -53,13 +53,17 @@ spec fn Turn.covers(self, track: Str, sample: Int) -> Bool {
   is_in(@original, track, sample) or is_in(@interpretation, track, sample)
 }
 
+spec fn Seal.covers(self, track: Str, sample: Int) -> Bool {
+  any turn in @turns { turn.covers(track, sample) }
+}
+
 // What an order means: whether this person mustn't hear this sample. Where seals overlap, they have
 // to be cleared for every one.
 pub spec fn Order.withholds(self, person: Str, track: Str, sample: Int) -> Bool {
-  any _, seal in @seals {
-    not seal.cleared.has(person) and any turn in seal.turns { turn.covers(track, sample) }
-  }
+  any _, seal in @seals { seal.covers(track, sample) and not seal.cleared.has(person) }
 }
+
+spec fn Order.total_turns(self) -> Int { @seals.values().sum(seal => seal.turns.size) }
 
 // Returns the parts of a span that this person mustn't hear. They may overlap.
 pub fn Order.silences(self, person: Str, span: Span) -> List<Span> {
@@ -71,13 +75,30 @@ pub fn Order.silences(self, person: Str, span: Span) -> List<Span> {
   var parts = List<Span>()
   for _, seal in @seals {
     if seal.cleared.has(person) { continue }
-    for turn in seal.turns {
-      if span.overlap(turn.original) is some(part) { parts.push(part) }
-      if span.overlap(turn.interpretation) is some(part) { parts.push(part) }
-    }
+    seal.add_parts(span, edit parts)
   }
 
   parts
+}
+
+// Adds the parts of a span that this seal covers.
+fn Seal.add_parts(self, span: Span, edit parts: List<Span>) {
+  claim every part in parts {
+    (old parts).has(part) or (span.start <= part.start and part.end <= span.end)
+  }
+
+  claim every sample in span.start..span.end {
+    has_sample(parts, sample) == (has_sample(old parts, sample) or @covers(span.track, sample))
+  }
+
+  for turn in @turns {
+    if span.overlap(turn.original) is some(part) { parts.push(part) }
+    if span.overlap(turn.interpretation) is some(part) { parts.push(part) }
+  }
+}
+
+spec fn has_sample(parts: [Span], sample: Int) -> Bool {
+  any part in parts { part.start <= sample < part.end }
 }
 
 // ## Amendments
@@ -101,6 +122,22 @@ pub fn Order.amend(edit self, layout: Layout, version: Int, amendment: Amendment
       if turn.covers(track, sample) and not was_cleared { @withholds(person, track, sample) }
     }
   }
+
+  // The same goes for every turn of an EXTEND or a RECUT.
+  claim if succeeds and amendment is :extend(name, turns) | :recut(name, _, turns) {
+    (old @seals).get(name) is some(earlier) and every person: Text, track: Text, sample: Int {
+      is_listed = any turn in turns { turn.covers(track, sample) }
+      if is_listed and not earlier.cleared.has(person) { @withholds(person, track, sample) }
+    }
+  }
+
+  // A RECUT can be sent again after a lost reply, whatever version it names.
+  claim if amendment is :recut(name, _, turns) and (old @seals).get(name) is some(earlier) {
+    if earlier.has_just(turns) { succeeds and self == old self }
+  }
+
+  // No amendment takes an order past its limit.
+  claim if (old self).total_turns() <= 2_000 { @total_turns() <= 2_000 }
 
   // The other passages are left as they were.
   claim every other: Text {
@@ -221,11 +258,27 @@ fn Order.recut(edit self, layout: Layout, name: Name, turns: Turns, is_current: 
 fn Order.replace_turns(edit self, name: Name, take turns: Set<Turn>) {
   require @seals.has(name)
 
+  claim every other: Text {
+    if other != name { identical(@seals.get(other), (old @seals).get(other)) }
+  }
+
+  claim if succeeds {
+    @total_turns() <= max_turns
+      and @seals.get(name) is some(now)
+      and identical(now, Seal { ..(old @seals)[name], turns })
+  } else {
+    identical(self, old self)
+  }
+
   if @turn_count() - @seals[name].turns.size + turns.size > max_turns { fail Rejection.full }
   @seals[name].turns = turns
 }
 
-fn Order.turn_count(self) -> Int { @seals.map((_, seal) => seal.turns.size).sum() }
+fn Order.turn_count(self) -> Int {
+  claim result == @total_turns()
+
+  @seals.map((_, seal) => seal.turns.size).sum()
+}
 
 fn Turn.check(self, layout: Layout) {
   if not layout.has(@original) or not layout.has(@interpretation) { fail Rejection.range }
