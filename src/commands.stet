@@ -107,7 +107,8 @@ fn carry_out(caller: Caller, name: Name, write: Write) -> List<u8> {
 // Each name is interpolated by itself, so that the log quotes any that could pass for something
 // else. The turns that followed the command get a line each, with the same time.
 fn log_amendment(clerk: Caller, name: Name, amendment: Amendment, version: Int) {
-  claim Log.line.calls.size == 1 + listed_turns(amendment).size
+  claim Log.line.calls.size
+    == if amendment is :extend(_, turns) | :recut(_, _, turns) { 1 + turns.size } else { 1 }
 
   now = Clock.now()
   var line: LogLine = "{now} amendment by {clerk.name} to version {version}: "

@@ -243,6 +243,15 @@ fn State.publish(edit self, name: Name) {
 }
 
 fn State.amend(edit self, name: Name, amendment: Amendment) {
+  claim if succeeds {
+    passage = amendment.name()
+    amendment.takes(
+      (old self).version_of(name),
+      (old self).seal_of(name, passage),
+      @seal_of(name, passage),
+    )
+  }
+
   recording = @recording(name)
   var order = copy recording.order.value
   order.amend(recording.layout, recording.version, amendment)
