@@ -1,10 +1,10 @@
 # Notes
 
 ## Open questions
-None.
+1. **Should a waveform show sealed speech?** The ticket for PEAKS asks for each column's lowest and highest sample, and doesn't mention seals. But columns of one sample are the audio itself, so rule 1 wins: a sample that's withheld from the caller counts as 0, as in GET, at every width. A sealed stretch then looks like silence, and the reply doesn't mark it.
 
 ## Rules that must always hold
-1. Once a passage is sealed, neither it nor its linked interpretation is sent to someone who isn't cleared for it.
+1. Once a passage is sealed, neither it nor its linked interpretation is sent to someone who isn't cleared for it, even as a waveform.
 2. Silencing never changes a track's length or timing, and I get every sample that I'm allowed to hear just as it was recorded.
 3. When I come back, I'm told to replace exactly the pieces whose bytes changed.
 4. Only a clerk can add a recording or change its sealing order, and a change to one passage leaves the others as they were.
@@ -19,6 +19,8 @@ None.
 13. Each amendment that a clerk is told was accepted has one line in the log, followed for an EXTEND or a RECUT by every turn that was sent, and no name can forge a line.
 14. An EXTEND or a RECUT happens whole or not at all, even in a crash. What's withheld from me both before and after it is never sent to me in between.
 15. Neither of them changes who is cleared, or any other seal.
+16. A waveform's columns follow each other with no gap or overlap, wherever the pieces are cut.
+17. Asking for a waveform changes nothing that's stored.
 
 ## Other rules
 - A person is cleared for one seal at a time, with all of its turns, even those that are added later. A clerk needs clearing like anyone else.
@@ -44,9 +46,10 @@ None.
 - SIGHUP has the tokens file read at once.
 - A name that's listed with both the roles 1 and 2 is an interpreter.
 - Names are compared byte for byte, so case and accents matter.
-- A draft is `missing` to an interpreter, and to anyone's GET or REPAIR.
+- A draft is `missing` to an interpreter, and to anyone's GET, REPAIR or PEAKS.
 - A track is uploaded in order, and a draft's pieces can be replaced.
 - REPAIR answers under the order as it was when it began, and gives that version. A seal that's confirmed meanwhile shows in the next one.
+- All of a waveform follows one version of the order, which its reply gives. If a clerk withholds more of it while it's being drawn, it's brought up to date before it's sent. Any other change meanwhile may only show in the next one.
 - REPAIR also lists a piece that was damaged or cut short on the caller's side.
 - Room for a connection is decided when it signs in, by the role that its token has then. Clerks share the room too, so one with many connections may be refused another.
 - A connection is closed after five idle minutes, or a minute's silence partway through a request.
