@@ -62,7 +62,7 @@ pub fn has_token(person: Str) -> Bool {
 
 pub fn Caller.may_make(self, request: Request) -> Bool {
   match request {
-    :list(..) | :info(..) | :get(..) | :repair(..) => true
+    :list(..) | :info(..) | :get(..) | :repair(..) | :peaks(..) => true
     :write(..) | :uploaded(..) | :order(..) => @role is :clerk
   }
 }

@@ -5,6 +5,7 @@ import server/rules
 import server/saved_state
 import server/store
 import ./access { Caller }
+import ./columns { Peak }
 import ./delivery
 import ./layout { Span }
 import ./names { Name }
@@ -12,6 +13,7 @@ import ./orders { Amendment, Turn }
 import ./protocol { Request }
 import ./rejection { Rejection }
 import ./state { database, State, Write }
+import ./waveform
 
 const recordings_per_page = 100
 
@@ -74,6 +76,10 @@ pub fn run(caller: Caller, request: Request) -> List<u8> {
     :repair(name, track, held) => {
       (version, stale) = delivery.find_stale(caller, name, track, held)
       repair_reply(version, stale)
+    }
+    :peaks(name, view) => {
+      (version, peaks) = waveform.draw(caller, name, view)
+      peaks_reply(version, peaks)
     }
   }
 }
@@ -211,6 +217,10 @@ fn piece_reply(version: Int, bytes: [u8]) -> List<u8> {
 
 fn repair_reply(version: Int, stale: [Int]) -> List<u8> {
   listing("{version} {stale.size}", stale.map(index => "{index}"))
+}
+
+fn peaks_reply(version: Int, peaks: [Peak]) -> List<u8> {
+  listing("{version} {peaks.size}", peaks.map(peak => "{peak.low} {peak.high}"))
 }
 
 fn ok(words: Str) -> List<u8> { concat(["OK {words}\n"]) }

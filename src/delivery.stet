@@ -86,7 +86,7 @@ pub fn fetch(caller: Caller, name: Name, track: Name, index: Int) -> (Int, List<
   (recording.version, piece.heard_by(caller.name, recording.order.value, span))
 }
 
-fn read_piece(snapshot: Frozen<State>, name: Name, track: Name, index: Int) -> Piece {
+pub fn read_piece(snapshot: Frozen<State>, name: Name, track: Name, index: Int) -> Piece {
   claim if succeeds {
     identical(snapshot.stored_piece(name, track, index), some(result))
   }

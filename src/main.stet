@@ -17,6 +17,7 @@ import ./talk
 import ./tokens_file { LatestReading, Readings }
 import ./commands
 import ./delivery
+import ./waveform
 
 // Every change to the store goes through `commands.save`. The other three only read and maintain
 // it.
@@ -27,8 +28,8 @@ claim never uses saved_state.Store except [
   saved_state.Database.attend,
 ]
 
-// Audio is read only for a GET or a REPAIR, and nothing is saved or run but a caller's request.
-claim never uses state.State.piece except [delivery.fetch, delivery.find_stale]
+// Audio is read only for GET, REPAIR and PEAKS, and nothing is saved or run but a caller's request.
+claim never uses state.State.piece except [delivery.fetch, delivery.find_stale, waveform.draw]
 claim never uses state.State.fingerprint except [delivery.find_stale]
 claim never uses commands.save except [commands.run]
 claim never uses commands.run except [talk.respond]

@@ -1,6 +1,7 @@
 // Reads and parses requests. README.md lists the commands.
 import codec
 import server/listener
+import ./columns { Count, View, Width }
 import ./delivery { Held }
 import ./layout { Layout, Length, max_piece_size, Position, Rate, Span, Tracks }
 import ./names { Name }
@@ -20,6 +21,7 @@ pub type Request =
   | info(recording: Name)
   | get(recording: Name, track: Name, index: Int)
   | repair(recording: Name, track: Name, held: List<Held>)
+  | peaks(recording: Name, view: View)
 
 // Returns the token in a connection's first line.
 pub fn read_sign_in(edit connection: listener.Connection) -> Text? {
@@ -77,6 +79,8 @@ pub fn read_request(edit connection: listener.Connection) -> Request {
       parse_name(track),
       read_held(edit connection, parse_number(count)),
     )
+    ["PEAKS", recording, track, start, width, count] =>
+      :peaks(parse_name(recording), parse_view(track, start, width, count))
     else => fail Rejection.bad
   }
 }
@@ -116,6 +120,15 @@ fn parse_layout(rate: Str, length: Str, tracks: [Str]) -> Layout {
     rate: Rate.of(parse_number(rate)) else fail Rejection.bad,
     length: Length.of(parse_number(length)) else fail Rejection.bad,
     tracks: Tracks.of(tracks.map(track => parse_name(track))) else fail Rejection.bad,
+  }
+}
+
+fn parse_view(track: Str, start: Str, width: Str, count: Str) -> View {
+  View {
+    track: parse_name(track),
+    start: parse_number(start),
+    width: Width.of(parse_number(width)) else fail Rejection.bad,
+    count: Count.of(parse_number(count)) else fail Rejection.bad,
   }
 }
 

@@ -8,7 +8,7 @@ pub type Rejection =
   | exists      // The name is taken by something different.
   | stale       // The order has changed since the version that a RECUT names.
   | full        // There's no room for another.
-  | range       // The recording has no such track, piece or sample.
+  | range       // The recording has no such track, piece or sample, or a column is too wide.
   | size        // The upload isn't the size of that piece.
   | checksum    // The upload doesn't match its digest.
   | incomplete  // A piece that has to come first hasn't been uploaded.

@@ -1,0 +1,63 @@
+// A scene can't tell a waveform that missed a seal from one that was slow to arrive, so these call
+// `draw` itself, on the real store.
+import sha256
+import system { FakeDisk }
+import tasks
+import server/rules
+import server/saved_state
+import server/saved_state_disk
+import ./layout { Layout }
+import ./orders { Turn }
+import ./state { Write }
+
+with Fs, Disk, FileInfo, FileControl = FakeDisk.new()
+
+fn save(write: Write) {
+  _ = database.change(rules.no_caller(), (state, _) => state.apply("h", write))
+}
+
+// The track's samples are 1, 2, 3 and so on, two to a second.
+fn publish(seconds: Int) {
+  save(:create(Layout { rate: 2, length: 2 * seconds, tracks: ["voz"] }))
+  for index in 0..seconds {
+    bytes: List<u8> = [u8(2 * index + 1), 0, u8(2 * index + 2), 0]
+    save(:put("voz", index, sha256.sha256(bytes), bytes))
+  }
+
+  save(:publish)
+}
+
+fn turn(start: Int, end: Int) -> Turn {
+  span = Span { track: "voz", start, end }
+  Turn { original: span, interpretation: span }
+}
+
+// Returns the version, and each column's lowest and highest sample.
+fn draw_from(start: Int, width: Int, count: Int) -> (Int, Text) {
+  (version, peaks) =
+    draw(access.interpreter("ana"), "h", View { track: "voz", start, width, count })
+  (version, peaks.map(peak => "{peak.low} {peak.high}").join("; "))
+}
+
+fn current_version() -> Int { database.state().recording("h").version }
+
+test "seals that are confirmed while a waveform is being drawn apply to all of it" {
+  drawings = ["2 3; 4 5; 6 7; 8 8", "0 3; 4 5; 6 7; 8 8", "0 3; 0 4; 0 0; 8 8"]
+  with saved_state.Store = saved_state_disk.open_in(database, "data") {
+    publish(4)
+    _ = simulate(
+      only: [],
+      () => tasks.all(
+        () => {
+          save(:amend(:seal("p", turn(0, 2))))
+          save(:amend(:seal("q", turn(4, 7))))
+        },
+        () => for _ in 0..4 {
+          // Nothing waits between the two calls, so they have to see the same order.
+          (version, drawing) = draw_from(1, 2, 4)
+          expect version == current_version() and drawing == drawings[version]
+        },
+      ),
+    )
+  }
+}
