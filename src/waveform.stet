@@ -1,7 +1,7 @@
 // Draws a published track's waveform, from the samples that GET would give the same caller. Columns
 // of one sample are the audio itself, so a seal has to hold here too.
 import ./access { Caller }
-import ./columns { Peak, View }
+import ./columns { Columns, Peak, View }
 import ./delivery
 import ./layout { Span }
 import ./names { Name }
@@ -14,16 +14,18 @@ pub fn draw(caller: Caller, name: Name, view: View) -> (Int, List<Peak>) {
   snapshot = database.state()
   var recording = snapshot.published(name)
   columns = view.columns(recording.layout)
+  var peaks = List.filled(columns.count(), Peak {}), stale: List<Span> = [columns.span]
   loop {
     source = Source { snapshot, name, person: caller.name, order: recording.order }
-    var excerpt = Excerpt {}, peaks = List<Peak>()
-    for index in 0..columns.count() { peaks.push(source.measure(columns.at(index), edit excerpt)) }
+    source.redraw(columns, stale, edit peaks)
 
-    // A clerk may have sealed more while the disk was read.
+    // A clerk may have sealed more while the disk was read. Only the columns that changed are drawn
+    // again, so that this catches up with one who keeps on sealing.
     latest = database.state().published(name)
     was = Set.of(recording.order.silences(caller.name, columns.span))
     now = Set.of(latest.order.silences(caller.name, columns.span))
     if was.has_all(now) { return (recording.version, peaks) }
+    stale = now.difference(was).keys() + was.difference(now).keys()
     recording = latest
   }
 }
@@ -35,6 +37,17 @@ data Source { snapshot: Frozen<State>, name: Name, person: Text, order: Frozen<O
 data Excerpt { start: Int = 0, samples: List<i16> = [] }
 
 fn Excerpt.end(self) -> Int { @start + @samples.size }
+
+// Measures each column that a stale stretch reaches into.
+fn Source.redraw(self, columns: Columns, stale: [Span], edit peaks: [Peak]) {
+  var excerpt = Excerpt {}
+  for index in 0..peaks.size {
+    column = columns.at(index)
+    if stale.any(span => span.overlap(column) is not none) {
+      peaks[index] = @measure(column, edit excerpt)
+    }
+  }
+}
 
 fn Source.measure(self, column: Span, edit excerpt: Excerpt) -> Peak {
   var peak = Peak {}, from = column.start

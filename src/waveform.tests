@@ -61,3 +61,27 @@ test "seals that are confirmed while a waveform is being drawn apply to all of i
     )
   }
 }
+
+test "a waveform follows just one version, and shows nothing that's sealed when it's ready" {
+  // The RECUT uncovers one column as it seals another, and the UNSEAL only uncovers.
+  drawings = ["1 2; 3 4; 5 6", "0 0; 3 4; 5 6", "1 2; 3 4; 0 6", "1 2; 3 4; 5 6"]
+  with saved_state.Store = saved_state_disk.open_in(database, "data") {
+    publish(3)
+    save(:amend(:seal("p", turn(0, 2))))
+    _ = simulate(
+      only: [],
+      () => tasks.all(
+        () => {
+          save(:amend(:recut("p", 1, [turn(4, 5)])))
+          save(:amend(:unseal("p")))
+        },
+        () => for _ in 0..4 {
+          began_at = current_version()
+          (version, drawing) = draw_from(0, 2, 3)
+          expect began_at <= version and drawing == drawings[version]
+          expect version == current_version() or current_version() == 3
+        },
+      ),
+    )
+  }
+}
