@@ -54,8 +54,11 @@ pub fn Piece.heard_by(self, person: Str, order: Order, span: Span) -> List<u8> {
 
   claim result == @silenced(person, order, span.track, span.start)
 
-  var heard = copy @bytes
+  // Thousands of long turns may cover the whole piece, and each would zero it again.
   silences = order.silences(person, span)
+  if silences.has(span) { return List.filled(@bytes.size, u8(0)) }
+
+  var heard = copy @bytes
   for done, silence in silences {
     invariant every at in 0..heard.size {
       is_silenced = any i in 0..done { silences[i].start <= span.start + at / 2 < silences[i].end }

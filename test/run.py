@@ -10,6 +10,7 @@ import signal
 import socket
 import subprocess
 import time
+from array import array
 from concurrent.futures import ThreadPoolExecutor
 from functools import partial
 from hashlib import sha256
@@ -91,6 +92,17 @@ class Client:
         _, count = self.ask(f"REPAIR {recording} {track} {len(held)}", body.encode())
         return [int(self.replies.readline()) for _ in range(int(count))]
 
+    def peaks(self, recording, track, start, width, count):
+        """Returns the version, and each column's lowest and highest sample."""
+        version, size = self.ask(f"PEAKS {recording} {track} {start} {width} {count}")
+        lines = [self.replies.readline().split() for _ in range(int(size))]
+        return int(version), [(int(low), int(high)) for low, high in lines]
+
+
+def peaks_of(samples, width):
+    columns = [array("h", column) for column in cut(samples, width)]
+    return [(min(column), max(column)) for column in columns]
+
 
 def cut(samples, rate):
     return [bytes(samples[at : at + 2 * rate]) for at in range(0, len(samples), 2 * rate)]
@@ -112,6 +124,8 @@ def check_largest_pieces_with_many_callers(rng):
     def download(track):
         client = Client("ana")
         assert b"".join(client.get("wide", track, index) for index in range(3)) == tracks[track]
+        expected = peaks_of(tracks[track][2:], rate)
+        assert client.peaks("wide", track, 1, rate, 3_600) == (1, expected)
 
     with ThreadPoolExecutor(64) as pool:
         list(pool.map(download, list(tracks) * 4))
@@ -175,6 +189,52 @@ def check_recuts_with_many_callers():
         recutting = pool.submit(recut)
         list(pool.map(listen, range(8)))
         recutting.result()
+
+
+def check_an_hours_waveform(rng):
+    """Each column begins halfway through a piece, so the last is cut short."""
+    rate, half = 48_000, 24_000
+    length = 3_600 * rate
+    second = rng.randbytes(2 * rate)
+    clerk, client = Client("rosa"), Client("ana")
+    clerk.upload("hour", rate, {"a": second * 3_600})
+    whole, last = peaks_of(second, rate), peaks_of(second[2 * half :], rate)
+
+    def draw():
+        began = time.monotonic()
+        reply = client.peaks("hour", "a", half, rate, 3_600)
+        assert time.monotonic() - began < 5, "an hour's waveform took too long"
+        return reply
+
+    def column(index):
+        start = half + index * rate
+        return f"a {start} {start + rate} a {start} {start + rate}"
+
+    def draw_during(request):
+        """Returns the waveform, and how many requests another caller made meanwhile."""
+        with ThreadPoolExecutor(1) as pool:
+            drawing, count = pool.submit(draw), 0
+            while count < 2_000 and not drawing.done():
+                request(count)
+                count += 1
+        return drawing.result(), count
+
+    reply, served = draw_during(lambda _: clerk.ask("INFO hour"))
+    assert reply == (0, whole * 3_599 + last)
+    assert served > 10, "nobody else was served"
+
+    # The clerk seals one column after another, behind the one that's being drawn.
+    clerk.ask(f"SEAL hour p {column(0)}")
+    (version, peaks), _ = draw_during(
+        lambda done: clerk.ask_with_turns("EXTEND hour p", [column(done)])
+    )
+    assert peaks == [(0, 0)] * version + whole * (3_599 - version) + last
+
+    # A full order of turns, each of which covers nearly the whole track twice.
+    version, end = int(clerk.ask("INFO hour")[0]), length - half
+    turns = [f"a {start} {end} a {start} {end}" for start in range(2_000)]
+    clerk.ask_with_turns(f"RECUT hour p {version}", turns)
+    assert draw() == (version + 1, [(0, 0)] * 3_599 + last)
 
 
 def check_repair(held, expected):
@@ -299,11 +359,16 @@ def main():
         check_largest_pieces_with_many_callers(rng)
         check_largest_seal()
         check_recuts_with_many_callers()
+        check_an_hours_waveform(rng)
         before, after = seal_an_hour(rng)
 
         server.kill()
         server.wait()
         server = start_server()
+        assert Client("beto").peaks("long", "spanish", 0, 2_000, 3_600) == (
+            2_000,
+            peaks_of(b"".join(after), 2_000),
+        )
         check_repair(before, after)
         check_withdrawn_token()
         check_unreadable_tokens_files()
