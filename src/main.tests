@@ -1579,6 +1579,23 @@ fn model_piece(seals: Map<Int, ModelSeal>, person: Str, track: Str, index: Int) 
   piece
 }
 
+// The reply to PEAKS. `heard` is a whole track, written as `get` returns it, with no sample
+// below 0.
+fn model_peaks(version: Int, heard: Str, start: Int, width: Int, count: Int, rate: Int) -> Text {
+  bytes = heard.replace(".", "\0")
+  length = bytes.size / 2
+  if start >= length or width > rate { return "ERR range" }
+
+  var columns = Map<Int, List<Int>>()
+  for sample in start..min(start + count * width, length) {
+    value = Int(bytes[2 * sample]) + 256 * Int(bytes[2 * sample + 1])
+    columns.get_or_insert((sample - start) / width, []).push(value)
+  }
+
+  lines = columns.map((_, values) => "; {values.sorted()[0]} {values.sorted()[values.size - 1]}")
+  "OK {version} {lines.size}{lines.join("")}"
+}
+
 fn random_turn() -> ModelTurn {
   (spoken, interpreted) = sim.one_of([("quechua", "spanish"), ("spanish", "quechua")])
   start = Sim.below(10)
@@ -1644,6 +1661,11 @@ test "pieces that were fetched under any mix of orders are silenced and repaired
         index = Sim.below(3)
         held[index] = get(person, "h {track} {index}")
         expect held[index] == model_piece(seals, person, track, index)
+
+        heard = [0, 1, 2].map(at => model_piece(seals, person, track, at)).join("")
+        (from, width, count) = (Sim.below(11), 1 + Sim.below(5), 1 + Sim.below(10))
+        expect peaks(person, "h {track} {from} {width} {count}")
+          == model_peaks(version, heard, from, width, count, rate: 4)
       }
     })
   })
@@ -1662,6 +1684,7 @@ type Track = quechua | spanish
 type Person = rosa | ana | beto
 type Index = Int where 0 <= it <= 1
 type Sample = Int where 0 <= it <= 3
+type Few = Int where 1 <= it <= 4
 
 type Starts { spoken: Sample, interpreted: Sample }
 
@@ -1676,6 +1699,7 @@ type Action =
   | clear(name: Index, Person)
   | revoke(name: Index, Person)
   | download(Person, Track)
+  | draw(Person, Track, start: Sample, width: Few, count: Few)
   | restart
 
 type Steps = List<(Hearing, Action)> where it.size <= 20
@@ -1725,6 +1749,13 @@ fn ModelHearing.download(edit self, person: Person, track: Track) {
   expect repairs == "OK {@version} {changed.size}{changed.map(index => "\n{index}").join("")}"
   expect fetched == heard
   @downloads[(person, track)] = heard
+}
+
+fn ModelHearing.draw(self, person: Person, track: Track, from: Int, width: Int, count: Int) {
+  heard = @heard(person, track, 0) + @heard(person, track, 1)
+  expected = model_peaks(@version, heard, from, width, count, @hearing.rate)
+  expect peaks(person.name, "{@hearing.name} {track.name} {from} {width} {count}")
+    == if @is_published { expected } else { "ERR missing" }
 }
 
 fn ModelHearing.accept(edit self, is_change: Bool) -> Text {
@@ -1832,6 +1863,7 @@ fn ModelHearing.act(edit self, action: Action, step: Int) {
       expect send("rosa", "REVOKE {recording} {name} {person.name}") == expected
     }
     :download(person, track) => @download(person, track)
+    :draw(person, track, from, width, count) => @draw(person, track, from, width, count)
     :restart => restart_after_power_loss()
   }
 }
@@ -1859,6 +1891,7 @@ test "two recordings follow the model through any mix of requests" (steps: Steps
       model.check_order()
       for person in Person.all {
         for track in Track.all { model.download(person, track) }
+        model.draw(person, :quechua, 1, 2, 3)
       }
     }
   })
