@@ -53,6 +53,20 @@ pub fn run(caller: Caller, request: Request) -> List<u8> {
     delivery.fetch failed Rejection(reason) or delivery.find_stale failed Rejection(reason)
   }
 
+  // The same goes for PEAKS and its waveform.
+  claim if succeeds and request is :peaks(name, view) {
+    last waveform.draw(caller, name, view) returned (version, peaks)
+      and result == peaks_reply(version, peaks)
+  }
+
+  claim after waveform.draw returned _ { store.read_state never called }
+  claim if request is :peaks(..) and fails Rejection(reason) {
+    waveform.draw failed Rejection(reason)
+  }
+
+  // Asking for one changes nothing that's stored, even for a clerk.
+  claim if request is :peaks(..) { saved_state.Database.change never called }
+
   // The other requests are for clerks only, or don't look at the disk, where the audio is.
   claim if caller.role is not :clerk and request is :write(..) | :uploaded(..) | :order(..) {
     fails Rejection.denied

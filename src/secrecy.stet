@@ -3,11 +3,13 @@
 //
 // A reply to GET or REPAIR is made from a version and from `delivery.heard` or `delivery.changed`,
 // and a refusal doesn't look at the audio. The claims in delivery.stet and commands.stet say so.
-// That leaves those two functions.
+// That leaves those two functions, and for PEAKS, `waveform.Source.has_waveform`.
+import ./columns { Peak, View }
 import ./delivery { changed, heard, Held }
 import ./names { Name }
 import ./orders { Order }
 import ./state { State }
+import ./waveform { Source }
 
 // Whether a track is the same in both, apart from the samples that are withheld from this person.
 spec fn differ_only_where_withheld(
@@ -51,4 +53,33 @@ pub proof fn sealed_words_change_no_reply(
   }
 
   claim changed(a, order, person, name, track, held) == changed(b, order, person, name, track, held)
+}
+
+// **No leak.** Nor do the withheld stretches make any difference to PEAKS, at any width.
+pub proof fn sealed_words_change_no_waveform(
+  a: Source,
+  b: Source,
+  view: View,
+  length: Int,
+  from_a: [Peak],
+  from_b: [Peak],
+) {
+  require view.start >= 0 and identical(b, Source { ..a, snapshot: b.snapshot })
+  require differ_only_where_withheld(a.snapshot, b.snapshot, a.order, a.person, a.name, view.track)
+  require a.has_waveform(view, length, from_a) and b.has_waveform(view, length, from_b)
+
+  claim from_a == from_b
+
+  prove every sample: Int { a.heard(view.track, sample) == b.heard(view.track, sample) }
+  prove from_a.size == from_b.size by {
+    prove if from_a.size < view.count { view.edge(from_a.size, length) == length }
+    prove if from_b.size < view.count { view.edge(from_b.size, length) == length }
+  }
+
+  prove every index in 0..from_a.size { from_a[index] == from_b[index] } by {
+    spec start = view.edge(index, length)
+    spec end = view.edge(index + 1, length)
+    prove a.has_peak(view.track, start, end, from_a[index])
+    prove b.has_peak(view.track, start, end, from_b[index])
+  }
 }

@@ -1,57 +1,192 @@
 // Draws a published track's waveform, from the samples that GET would give the same caller. Columns
 // of one sample are the audio itself, so a seal has to hold here too.
+import server/saved_state
+import server/store
 import ./access { Caller }
 import ./columns { Columns, Peak, View }
 import ./delivery
-import ./layout { Span }
+import ./layout { Position, Span }
 import ./names { Name }
 import ./orders { Order }
-import ./state { database, State }
+import ./rejection { Rejection }
+import ./state { database, Recording, State }
+
+// Why a waveform can't be drawn. It isn't given the audio, so it can't give any away.
+spec fn refusal(recording: Recording?, view: View) -> Rejection? {
+  Recording { layout, is_published, .. } = recording else return :missing
+  if not is_published { return :missing }
+  if view.fits(layout) { none } else { :range }
+}
 
 // Returns a version of the order, and the columns as the caller may hear them under it. Send them
 // without waiting for anything first, or a newer seal could be missed.
 pub fn draw(caller: Caller, name: Name, view: View) -> (Int, List<Peak>) {
+  // It's the published waveform that was asked for, under the order whose version it gives. That
+  // order withholds each sample in view that the latest one does.
+  claim if succeeds {
+    last saved_state.Database<State>.state returned latest
+      and latest.recordings.row(name) is some(newest)
+      and any saved_state.Database<State>.state returned first {
+        first.recordings.row(name) is some(published)
+          and refusal(published, view) is none
+          and any saved_state.Database<State>.state returned state {
+            length = published.layout.length
+            state.recordings.row(name) is some(used)
+              and result.0 == used.version
+              and Source {
+                snapshot: first,
+                name,
+                person: caller.name,
+                order: used.order,
+              }.has_waveform(view, length, result.1)
+              and every sample in view.start..view.edge(view.count, length) {
+                if newest.order.withholds(caller.name, view.track, sample) {
+                  used.order.withholds(caller.name, view.track, sample)
+                }
+              }
+          }
+      }
+  }
+
+  // **No leak.** A column that's wholly withheld under the latest order shows nothing.
+  claim if succeeds {
+    last saved_state.Database<State>.state returned latest
+      and latest.recordings.row(name) is some(newest)
+      and every index in 0..result.1.size {
+        start = view.start + index * view.width
+        is_sealed = every sample in start..start + view.width {
+          newest.order.withholds(caller.name, view.track, sample)
+        }
+
+        if is_sealed { result.1[index] == Peak { low: 0, high: 0 } }
+      }
+  }
+
+  // The latest order is looked up after the last wait.
+  claim if succeeds {
+    after store.read_state returned _ { saved_state.Database.state called }
+  }
+
+  claim never uses tasks except [store.read_state, store.DiskReads, saved_state.Database.state]
+
+  claim if fails Rejection(reason) {
+    last saved_state.Database<State>.state returned latest
+      and refusal(latest.recordings.row(name), view) == some(reason)
+  }
+
   snapshot = database.state()
   var recording = snapshot.published(name)
   columns = view.columns(recording.layout)
   var peaks = List.filled(columns.count(), Peak {}), stale: List<Span> = [columns.span]
   loop {
+    invariant any saved_state.Database<State>.state returned state {
+      identical(state.recordings.row(name), some(recording))
+    }
+
+    invariant peaks.size == columns.count()
+    invariant every index in 0..peaks.size {
+      column = columns.at(index)
+      drawn = Source { snapshot, name, person: caller.name, order: recording.order }
+      is_stale(column, stale)
+        or drawn.has_peak(column.track, column.start, column.end, peaks[index])
+    }
+
     source = Source { snapshot, name, person: caller.name, order: recording.order }
     source.redraw(columns, stale, edit peaks)
 
     // A clerk may have sealed more while the disk was read. Only the columns that changed are drawn
     // again, so that this catches up with one who keeps on sealing.
     latest = database.state().published(name)
-    was = Set.of(recording.order.silences(caller.name, columns.span))
-    now = Set.of(latest.order.silences(caller.name, columns.span))
-    if was.has_all(now) { return (recording.version, peaks) }
-    stale = now.difference(was).keys() + was.difference(now).keys()
+    stale = stale_stretches(recording.order.value, latest.order.value, caller.name, columns.span)
+    if stale.is_empty() { return (recording.version, peaks) }
     recording = latest
   }
 }
 
+// The parts of a span that a person may hear differently now. There are none unless more may be
+// withheld, since what was drawn is then still safe to send.
+fn stale_stretches(before: Order, after: Order, person: Str, span: Span) -> List<Span> {
+  claim every sample in span.start..span.end {
+    was_withheld = before.withholds(person, span.track, sample)
+    is_withheld = after.withholds(person, span.track, sample)
+    if result.is_empty() {
+      was_withheld or not is_withheld
+    } else {
+      was_withheld == is_withheld or any part in result { part.start <= sample < part.end }
+    }
+  }
+
+  (was, now) = (Set.of(before.silences(person, span)), Set.of(after.silences(person, span)))
+  if was.has_all(now) { return [] }
+  changed = now.difference(was).keys() + was.difference(now).keys()
+  prove every part in now { was.has(part) or changed.has(part) }
+  prove every part in was { now.has(part) or changed.has(part) }
+  changed
+}
+
 // A recording as one person may hear it under one order.
-data Source { snapshot: Frozen<State>, name: Name, person: Text, order: Frozen<Order> }
+pub data Source { snapshot: Frozen<State>, name: Name, person: Text, order: Frozen<Order> }
 
 // The piece that was read last, which the next column may need too.
-data Excerpt { start: Int = 0, samples: List<i16> = [] }
+data Excerpt { start: Position = 0, samples: List<i16> = [] }
 
 fn Excerpt.end(self) -> Int { @start + @samples.size }
 
 // Measures each column that a stale stretch reaches into.
 fn Source.redraw(self, columns: Columns, stale: [Span], edit peaks: [Peak]) {
+  proved require peaks.size == columns.count() and @has_track(columns.span.track, columns.span.end)
+
+  claim never fails Rejection(_)
+  claim if succeeds {
+    every index in 0..peaks.size {
+      column = columns.at(index)
+      if is_stale(column, stale) {
+        @has_peak(column.track, column.start, column.end, peaks[index])
+      } else {
+        peaks[index] == (old peaks)[index]
+      }
+    }
+  }
+
   var excerpt = Excerpt {}
   for index in 0..peaks.size {
-    column = columns.at(index)
-    if stale.any(span => span.overlap(column) is not none) {
-      peaks[index] = @measure(column, edit excerpt)
+    invariant @has_excerpt(columns.span.track, excerpt)
+    invariant every other in 0..peaks.size {
+      done = columns.at(other)
+      if other < index and is_stale(done, stale) {
+        @has_peak(done.track, done.start, done.end, peaks[other])
+      } else {
+        peaks[other] == (old peaks)[other]
+      }
     }
+
+    column = columns.at(index)
+    if is_stale(column, stale) { peaks[index] = @measure(column, edit excerpt) }
   }
 }
 
+fn is_stale(column: Span, stale: [Span]) -> Bool {
+  stale.any(span => span.start < column.end and column.start < span.end)
+}
+
 fn Source.measure(self, column: Span, edit excerpt: Excerpt) -> Peak {
+  proved require @has_track(column.track, column.end) and @has_excerpt(column.track, excerpt)
+
+  claim never fails Rejection(_)
+  claim if succeeds {
+    @has_peak(column.track, column.start, column.end, result)
+      and @has_excerpt(column.track, excerpt)
+  }
+
   var peak = Peak {}, from = column.start
   while from < column.end {
+    invariant column.start <= from <= column.end and @has_excerpt(column.track, excerpt)
+    invariant if from == column.start {
+      peak == Peak {}
+    } else {
+      @has_peak(column.track, column.start, from, peak)
+    }
+
     if not excerpt.start <= from < excerpt.end() { excerpt = @read_around(column.track, from) }
     to = min(column.end, excerpt.end())
     peak = peak.including(excerpt.samples[from - excerpt.start..to - excerpt.start])
@@ -62,10 +197,68 @@ fn Source.measure(self, column: Span, edit excerpt: Excerpt) -> Peak {
 }
 
 // Each piece is a read of its own, so that other callers are served in between.
-fn Source.read_around(self, track: Name, sample: Int) -> Excerpt {
+fn Source.read_around(self, track: Name, sample: Position) -> Excerpt {
+  proved require @has_track(track, sample + 1)
+
+  claim never fails Rejection(_)
+  claim if succeeds {
+    @has_excerpt(track, result) and result.start <= sample < result.end()
+  }
+
   layout = @snapshot.published(@name).layout
   index = sample / layout.rate
   span = layout.span_of_piece(track, index)
   bytes = delivery.read_piece(@snapshot, @name, track, index).heard_by(@person, @order.value, span)
   Excerpt { start: span.start, samples: bytes.load_le16s(word => i16.wrap(word)) }
+}
+
+// ## What the claims mean
+
+// A sample as it was recorded: 16 bits, signed, low byte first.
+spec fn recorded(state: State, name: Name, track: Name, sample: Int) -> Int {
+  layout = state.recordings.row(name)?.layout else return 0
+  if not 0 <= sample < layout.length { return 0 }
+  piece = state.stored_piece(name, track, sample / layout.rate) else return 0
+  at = 2 * (sample % layout.rate)
+  low = piece.recorded().get(at) else return 0
+  high = piece.recorded().get(at + 1) else return 0
+  Int(low) + 256 * Int(high) - if high >= 128 { 65_536 } else { 0 }
+}
+
+pub spec fn Source.heard(self, track: Name, sample: Int) -> Int {
+  if @order.withholds(@person, track, sample) { return 0 }
+  recorded(@snapshot, @name, track, sample)
+}
+
+// Whether these are the lowest and the highest of the samples from `start` up to `end`.
+pub spec fn Source.has_peak(self, track: Name, start: Int, end: Int, peak: Peak) -> Bool {
+  (every sample in start..end { peak.low <= @heard(track, sample) <= peak.high })
+    and (any sample in start..end { @heard(track, sample) == peak.low })
+    and (any sample in start..end { @heard(track, sample) == peak.high })
+}
+
+// What PEAKS means, in a track of this length.
+pub spec fn Source.has_waveform(self, view: View, length: Int, peaks: [Peak]) -> Bool {
+  peaks.size <= view.count and every index in 0..view.count {
+    (start, end) = (view.edge(index, length), view.edge(index + 1, length))
+    if start < length {
+      index < peaks.size and @has_peak(view.track, start, end, peaks[index])
+    } else {
+      index >= peaks.size
+    }
+  }
+}
+
+spec fn Source.has_excerpt(self, track: Name, excerpt: Excerpt) -> Bool {
+  every sample in excerpt.start..excerpt.start + excerpt.samples.size {
+    excerpt.samples[sample - excerpt.start] == @heard(track, sample)
+  }
+}
+
+// Whether the track is published, and is at least this long.
+spec fn Source.has_track(self, track: Name, length: Int) -> Bool {
+  @snapshot.recordings.row(@name) is some(recording)
+    and recording.is_published
+    and recording.layout.tracks.has(track)
+    and length <= recording.layout.length
 }
