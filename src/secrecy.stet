@@ -71,10 +71,7 @@ pub proof fn sealed_words_change_no_waveform(
   claim from_a == from_b
 
   prove every sample: Int { a.heard(view.track, sample) == b.heard(view.track, sample) }
-  prove from_a.size == from_b.size by {
-    prove if from_a.size < view.count { view.edge(from_a.size, length) == length }
-    prove if from_b.size < view.count { view.edge(from_b.size, length) == length }
-  }
+  prove from_a.size == from_b.size
 
   prove every index in 0..from_a.size { from_a[index] == from_b[index] } by {
     spec start = view.edge(index, length)

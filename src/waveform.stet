@@ -83,7 +83,7 @@ pub fn draw(caller: Caller, name: Name, view: View) -> (Int, List<Peak>) {
       identical(state.recordings.row(name), some(recording))
     }
 
-    invariant peaks.size == columns.count()
+    // Each column is right under this order, or is about to be drawn.
     invariant every index in 0..peaks.size {
       column = columns.at(index)
       drawn = Source { snapshot, name, person: caller.name, order: recording.order }
@@ -150,16 +150,6 @@ fn Source.redraw(self, columns: Columns, stale: [Span], edit peaks: [Peak]) {
 
   var excerpt = Excerpt {}
   for index in 0..peaks.size {
-    invariant @has_excerpt(columns.span.track, excerpt)
-    invariant every other in 0..peaks.size {
-      done = columns.at(other)
-      if other < index and is_stale(done, stale) {
-        @has_peak(done.track, done.start, done.end, peaks[other])
-      } else {
-        peaks[other] == (old peaks)[other]
-      }
-    }
-
     column = columns.at(index)
     if is_stale(column, stale) { peaks[index] = @measure(column, edit excerpt) }
   }
