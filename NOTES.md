@@ -49,7 +49,7 @@
 - A draft is `missing` to an interpreter, and to anyone's GET, REPAIR or PEAKS.
 - A track is uploaded in order, and a draft's pieces can be replaced.
 - REPAIR answers under the order as it was when it began, and gives that version. A seal that's confirmed meanwhile shows in the next one.
-- All of a waveform follows one version of the order, which its reply gives. If a clerk withholds more of it while it's being drawn, it's brought up to date before it's sent. Any other change meanwhile may only show in the next one.
+- All of a waveform follows one version of the order, which its reply gives. If a clerk withholds more of it while it's being drawn, it's brought up to date before it's sent, however many times that takes. Any other change meanwhile may only show in the next one.
 - REPAIR also lists a piece that was damaged or cut short on the caller's side.
 - Room for a connection is decided when it signs in, by the role that its token has then. Clerks share the room too, so one with many connections may be refused another.
 - A connection is closed after five idle minutes, or a minute's silence partway through a request.
