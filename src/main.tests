@@ -1661,7 +1661,21 @@ test "pieces that were fetched under any mix of orders are silenced and repaired
         index = Sim.below(3)
         held[index] = get(person, "h {track} {index}")
         expect held[index] == model_piece(seals, person, track, index)
+      }
+    })
+  })
+}
 
+test "a waveform under any order is as the model says" {
+  set_time_limit(120s)
+  with_server(() => {
+    publish_hearing()
+    simulate(only: [], () => {
+      var seals = Map<Int, ModelSeal>()
+      for version in 1..=10 {
+        amend_at_random(edit seals, version - 1)
+
+        (person, track) = (sim.one_of(["ana", "beto"]), sim.one_of(["quechua", "spanish"]))
         heard = [0, 1, 2].map(at => model_piece(seals, person, track, at)).join("")
         (from, width, count) = (Sim.below(11), 1 + Sim.below(5), 1 + Sim.below(10))
         expect peaks(person, "h {track} {from} {width} {count}")
