@@ -1,7 +1,7 @@
 # Notes
 
 ## Open questions
-1. **Should a waveform show sealed speech?** The ticket for PEAKS asks for each column's lowest and highest sample, and doesn't mention seals. But columns of one sample are the audio itself, so rule 1 wins: a sample that's withheld from the caller counts as 0, as in GET, at every width. A sealed stretch then looks like silence, and the reply doesn't mark it.
+None.
 
 ## Rules that must always hold
 1. Once a passage is sealed, neither it nor its linked interpretation is sent to someone who isn't cleared for it, even as a waveform.
@@ -49,6 +49,7 @@
 - A draft is `missing` to an interpreter, and to anyone's GET, REPAIR or PEAKS.
 - A track is uploaded in order, and a draft's pieces can be replaced.
 - REPAIR answers under the order as it was when it began, and gives that version. A seal that's confirmed meanwhile shows in the next one.
+- A withheld sample counts as 0 in a waveform at every width, and the reply doesn't mark it.
 - All of a waveform follows one version of the order, which its reply gives. If a clerk withholds more of it while it's being drawn, it's brought up to date before it's sent, however many times that takes. Any other change meanwhile may only show in the next one.
 - REPAIR also lists a piece that was damaged or cut short on the caller's side.
 - Room for a connection is decided when it signs in, by the role that its token has then. Clerks share the room too, so one with many connections may be refused another.
