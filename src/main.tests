@@ -630,6 +630,8 @@ test "each accepted amendment is logged with its time, clerk, arguments and vers
       ("CLEAR demo witness ana", 4),
       ("SEAL demo address spanish 0 2 quechua 1 4", 5),
       ("UNSEAL demo address", 6),
+      ("CLEAR demo witness ana 99", 6),
+      ("UNSEAL demo witness 6", 7),
     ] {
       since = checkpoint()
       expect send("rosa", line) == "OK {version}"
@@ -1034,6 +1036,53 @@ test "a sample that's withheld from the caller counts as 0 in their waveform" {
   })
 }
 
+// ## Repeated writes
+
+// Rosa lifts the seal `t`, and Luz seals other words under that name, which makes version 3.
+fn lift_and_seal_again() {
+  change_tokens(tokens_file(roles + [("luz", 2)]))
+  sign_in("luz")
+  publish_ondas()
+  expect send("rosa", "SEAL ondas t voz 0 1 sala 0 1") == "OK 1"
+  expect send("rosa", "UNSEAL ondas t 0") == "ERR stale"
+  expect send("rosa", "UNSEAL ondas t 1") == "OK 2"
+  expect send("rosa", "UNSEAL ondas t 1") == "ERR missing"
+  expect send("luz", "SEAL ondas t voz 6 8 sala 6 8") == "OK 3"
+}
+
+test "an UNSEAL that's repeated with its version doesn't lift a colleague's new seal" {
+  with_server(() => {
+    lift_and_seal_again()
+    expect send("rosa", "UNSEAL ondas t 1") == "ERR stale"
+    expect peaks("ana", "ondas sala 4 3 2") == "OK 3 2; -6 0; 0 0"
+  })
+}
+
+test "a CLEAR that's repeated with its version doesn't undo a colleague's REVOKE" {
+  with_server(() => {
+    lift_and_seal_again()
+    since = checkpoint()
+    for _ in 0..2 { expect send("rosa", "CLEAR ondas t ana 3") == "OK 4" }
+    expect send("luz", "REVOKE ondas t ana") == "OK 5"
+    for version in [3, 6] {
+      expect send("rosa", "CLEAR ondas t ana {version}") == "ERR stale"
+    }
+
+    expect send("rosa", "CLEAR ondas t nadie 3") == "ERR person"
+    expect send("ana", "UNSEAL ondas t 5") == "ERR denied"
+    expect send("ana", "GET ondas voz 2") == "OK 5 4 {digest_of("\0\0\0\0")}\n\0\0\0\0"
+    expect amendments_since(since) == [
+      "amendment by rosa to version 4: CLEAR ondas t ana 3",
+      "amendment by rosa to version 4: CLEAR ondas t ana 3",
+      "amendment by luz to version 5: REVOKE ondas t ana",
+    ]
+
+    expect send("rosa", "CLEAR ondas t ana") == "OK 6"
+    expect send("rosa", "UNSEAL ondas t") == "OK 7"
+    expect peaks("ana", "ondas sala 4 3 2") == "OK 7 2; -6 256; -256 -256"
+  })
+}
+
 // ## Secrecy
 
 const possible_words = ["Bb", "Xx", "\0\0"]
@@ -1393,6 +1442,11 @@ test "a malformed line closes the connection, and the lines after it aren't run"
     "RECUT h p -1 1\nquechua 1 3 spanish 4 5",
     "RECUT h p 1 1",
     "RECUT h p 1 2001{"\nquechua 1 3 spanish 4 5".repeat(2_001)}",
+    "UNSEAL ondas t x",
+    "UNSEAL ondas t 5 5",
+    "CLEAR ondas t ana -1",
+    "CLEAR ondas t ana 5 5",
+    "REVOKE ondas t ana 5",
     "REPAIR h quechua 3601",
     "REPAIR h quechua 1",
     "PEAKS ondas voz 0 1 0",
