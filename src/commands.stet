@@ -110,7 +110,9 @@ fn carry_out(caller: Caller, name: Name, write: Write) -> List<u8> {
   }
 
   // A misspelled name would clear whoever is later given it.
-  if write is :amend(:clear(_, person)) and not access.has_token(person) { fail Rejection.person }
+  if write is :amend(:clear(_, person, _)) and not access.has_token(person) {
+    fail Rejection.person
+  }
 
   version = save(name, write)
   match write {
@@ -139,9 +141,13 @@ fn log_amendment(clerk: Caller, name: Name, amendment: Amendment, version: Int) 
     }
     :extend(seal, turns) => line.add("EXTEND {name} {seal} {turns.size}")
     :recut(seal, based_on, turns) => line.add("RECUT {name} {seal} {based_on} {turns.size}")
-    :unseal(seal) => line.add("UNSEAL {name} {seal}")
-    :clear(seal, person) => line.add("CLEAR {name} {seal} {person}")
+    :unseal(seal, _) => line.add("UNSEAL {name} {seal}")
+    :clear(seal, person, _) => line.add("CLEAR {name} {seal} {person}")
     :revoke(seal, person) => line.add("REVOKE {name} {seal} {person}")
+  }
+
+  if amendment is :unseal(_, some(based_on)) | :clear(_, _, some(based_on)) {
+    line.add(" {based_on}")
   }
 
   Log.line(line)

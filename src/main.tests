@@ -1754,6 +1754,9 @@ type Index = Int where 0 <= it <= 1
 type Sample = Int where 0 <= it <= 3
 type Few = Int where 1 <= it <= 4
 
+// The version that an UNSEAL or a CLEAR ends with.
+type Named = no_version | current | earlier | later
+
 type Starts { spoken: Sample, interpreted: Sample }
 
 type Action =
@@ -1763,8 +1766,8 @@ type Action =
   | seal(name: Index, spoken: Sample, interpreted: Sample)
   | extend(name: Index, first: Starts, second: Starts?)
   | recut(name: Index, versions_behind: Index, first: Starts, second: Starts?)
-  | unseal(name: Index)
-  | clear(name: Index, Person)
+  | unseal(name: Index, named: Named)
+  | clear(name: Index, Person, named: Named)
   | revoke(name: Index, Person)
   | download(Person, Track)
   | draw(Person, Track, start: Sample, width: Few, count: Few)
@@ -1880,6 +1883,33 @@ fn ModelHearing.revise(edit self, name: Int, named_version: Int?, first: Starts,
   }
 }
 
+// Sends an UNSEAL or a CLEAR that would leave the seals as `after`.
+fn ModelHearing.uncover(
+  edit self,
+  command: Str,
+  name: Int,
+  named: Named,
+  take after: Map<Int, ModelSeal>,
+) {
+  ending = match named {
+    :no_version => ""
+    :current => " {@version}"
+    :earlier => " {@version - 1}"
+    :later => " {@version + 1}"
+  }
+
+  reply = send("rosa", "{command}{ending}")
+  is_change = after != @seals
+  if not @seals.has(name) {
+    expect reply == "ERR missing"
+  } else if is_change and named is :earlier | :later {
+    expect reply == "ERR stale"
+  } else {
+    @seals = after
+    expect reply == @accept(is_change)
+  }
+}
+
 // Every number here has one digit, so sorting by bytes is enough.
 fn ModelHearing.check_order(self) {
   var lines = List<Text>()
@@ -1909,14 +1939,15 @@ fn ModelHearing.act(edit self, action: Action, step: Int) {
     :extend(name, first, second) => @revise(name, none, first, second)
     :recut(name, versions_behind, first, second) =>
       @revise(name, @version - versions_behind, first, second)
-    :unseal(name) => {
-      expected = if @seals.swap_remove(name) is none { "ERR missing" } else { @accept(true) }
-      expect send("rosa", "UNSEAL {recording} {name}") == expected
+    :unseal(name, named) => {
+      var after = copy @seals
+      after.swap_remove(name)
+      @uncover("UNSEAL {recording} {name}", name, named, after)
     }
-    :clear(name, person) => {
-      is_new = @seals.get(name)?.cleared.add(person.name)
-      expected = if is_new is some(is_change) { @accept(is_change) } else { "ERR missing" }
-      expect send("rosa", "CLEAR {recording} {name} {person.name}") == expected
+    :clear(name, person, named) => {
+      var after = copy @seals
+      if edit after.get(name) is some(seal) { seal.cleared.add(person.name) }
+      @uncover("CLEAR {recording} {name} {person.name}", name, named, after)
     }
     :revoke(name, person) => {
       expected = match @seals.get(name)?.cleared.has(person.name) {
@@ -1945,7 +1976,7 @@ fn sealed_draft(hearing: Hearing) -> ModelHearing {
   }
 
   model.seal(0, Int(hearing), 2)
-  model.act(:clear(0, if hearing is :g { :ana } else { :beto }), 0)
+  model.act(:clear(0, if hearing is :g { :ana } else { :beto }, :no_version), 0)
   model
 }
 

@@ -35,12 +35,13 @@ pub type Order { pub readonly seals: Map<Text, Seal> = Map() }
 
 pub Order is store.Row
 
+// `based_on` is the version of the order that the clerk saw.
 pub type Amendment =
   | seal(name: Name, turn: Turn)
   | extend(name: Name, turns: Turns)
-  | recut(name: Name, based_on: Int, turns: Turns)  // based_on is the version that the clerk saw.
-  | unseal(name: Name)
-  | clear(name: Name, person: Name)
+  | recut(name: Name, based_on: Int, turns: Turns)
+  | unseal(name: Name, based_on: Int?)
+  | clear(name: Name, person: Name, based_on: Int?)
   | revoke(name: Name, person: Name)
 
 pub fn Order.new() -> Order { Order {} }
@@ -109,11 +110,17 @@ pub fn Order.amend(edit self, layout: Layout, version: Int, amendment: Amendment
   // current version, or they're the one who is being cleared.
   claim every person: Text, track: Text, sample: Int {
     if (old self).withholds(person, track, sample) and not @withholds(person, track, sample) {
-      amendment is :unseal(_)
+      amendment is :unseal(..)
         or (amendment is :recut(_, based_on, _) and based_on == version)
-        or (amendment is :clear(_, cleared) and cleared == person)
+        or (amendment is :clear(_, cleared, _) and cleared == person)
     }
   }
+
+  // An amendment that names any other version changes nothing.
+  claim if amendment.names_another(version) { self == old self }
+
+  // It's stale only for its version, so one that names the current version or none never is.
+  claim if fails Rejection.stale { amendment.names_another(version) }
 
   // Once a seal is accepted, both stretches are withheld from everyone who isn't cleared for it.
   claim if succeeds and amendment is :seal(name, turn) {
@@ -136,6 +143,11 @@ pub fn Order.amend(edit self, layout: Layout, version: Int, amendment: Amendment
     if earlier.has_just(turns) { succeeds and self == old self }
   }
 
+  // So can a CLEAR, while that person is still cleared.
+  claim if amendment is :clear(name, person, _) and (old @seals).get(name) is some(earlier) {
+    if earlier.cleared.has(person) { succeeds and self == old self }
+  }
+
   // No amendment takes an order past its limit.
   claim if (old self).total_turns() <= 2_000 { @total_turns() <= 2_000 }
 
@@ -155,8 +167,8 @@ pub fn Order.amend(edit self, layout: Layout, version: Int, amendment: Amendment
     :seal(name, turn) => @seal(layout, name, turn)
     :extend(name, turns) => @extend(layout, name, turns)
     :recut(name, based_on, turns) => @recut(layout, name, turns, is_current: based_on == version)
-    :unseal(name) => @unseal(name)
-    :clear(name, person) => @clear(name, person)
+    :unseal(name, _) => @unseal(name)
+    :clear(name, person, _) => @clear(name, person)
     :revoke(name, person) => @revoke(name, person)
   }
 }
@@ -194,14 +206,23 @@ pub spec fn Amendment.takes(self, version: Int, before: Seal?, after: Seal?) -> 
     }
     (:recut(_, based_on, turns), some(was), some(now)) =>
       now.cleared == was.cleared and now.has_just(turns) and (based_on == version or now == was)
-    (:unseal(_), some(_), none) => true
-    (:clear(_, person), some(was), some(now)) => now.turns == was.turns and every other: Text {
+    (:unseal(..), some(_), none) => true
+    (:clear(_, person, _), some(was), some(now)) => now.turns == was.turns and every other: Text {
       now.cleared.has(other) == (was.cleared.has(other) or other == person)
     }
     (:revoke(_, person), some(was), some(now)) => now.turns == was.turns and every other: Text {
       now.cleared.has(other) == (was.cleared.has(other) and other != person)
     }
     else => false
+  }
+}
+
+// Whether an amendment names a version, and it isn't this one.
+pub spec fn Amendment.names_another(self, version: Int) -> Bool {
+  match self {
+    :recut(_, based_on, _) | :unseal(_, some(based_on)) | :clear(_, _, some(based_on)) =>
+      based_on != version
+    :seal(..) | :extend(..) | :revoke(..) | :unseal(_, none) | :clear(_, _, none) => false
   }
 }
 
@@ -214,8 +235,8 @@ pub spec fn Amendment.name(self) -> Str {
     :seal(name, _)
       | :extend(name, _)
       | :recut(name, _, _)
-      | :unseal(name)
-      | :clear(name, _)
+      | :unseal(name, _)
+      | :clear(name, _, _)
       | :revoke(name, _) => name
   }
 }

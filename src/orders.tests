@@ -46,7 +46,7 @@ test "an order holds 2,000 turns over all of its seals, and only new ones take r
   expect order.amend(long_hearing, 0, :seal("r", numbered_turns(0, 1)[0])) fails :full
   order.amend(long_hearing, 0, :seal("p", numbered_turns(7, 8)[0]))
 
-  order.amend(long_hearing, 0, :unseal("q"))
+  order.amend(long_hearing, 0, :unseal("q", none))
   order.amend(long_hearing, 0, :extend("p", numbered_turns(0, 2_000)))
 }
 
@@ -66,9 +66,10 @@ test "a RECUT may use the room of the turns that it drops, and is full only if n
 test "a hundred people can be cleared for a passage" {
   var order = Order()
   order.amend(hearing, 0, :seal("p", turn))
-  for number in 0..100 { order.amend(hearing, 0, :clear("p", "person{number}")) }
-  expect order.amend(hearing, 0, :clear("p", "another")) fails :full
-  order.amend(hearing, 0, :clear("p", "person0"))
+  for number in 0..100 { order.amend(hearing, 0, :clear("p", "person{number}", none)) }
+  based_on: Int? = each(none, 0, 1)
+  expect order.amend(hearing, 0, :clear("p", "another", based_on)) fails :full
+  order.amend(hearing, 0, :clear("p", "person0", based_on))
 }
 
 test "a seal stays on one track just where there's no other, and never links backward" {

@@ -63,9 +63,12 @@ pub fn read_request(edit connection: listener.Connection) -> Request {
         )
       ),
     )
-    ["UNSEAL", recording, name] => :write(parse_name(recording), :amend(:unseal(parse_name(name))))
-    ["CLEAR", recording, name, person] =>
-      :write(parse_name(recording), :amend(:clear(parse_name(name), parse_name(person))))
+    ["UNSEAL", recording, name, ..] =>
+      :write(parse_name(recording), :amend(:unseal(parse_name(name), parse_version(words[3..]))))
+    ["CLEAR", recording, name, person, ..] => :write(
+      parse_name(recording),
+      :amend(:clear(parse_name(name), parse_name(person), parse_version(words[4..]))),
+    )
     ["REVOKE", recording, name, person] =>
       :write(parse_name(recording), :amend(:revoke(parse_name(name), parse_name(person))))
     ["ORDER", recording] => :order(parse_name(recording))
@@ -145,6 +148,15 @@ fn parse_span(track: Str, first: Str, last: Str) -> Span {
   end = Position.of(parse_number(last)) else fail Rejection.bad
   if start >= end { fail Rejection.bad }
   Span { track: parse_name(track), start, end }
+}
+
+// The version that may end a line.
+fn parse_version(words: [Str]) -> Int? {
+  match words {
+    [] => none
+    [version] => parse_number(version)
+    else => fail Rejection.bad
+  }
 }
 
 fn parse_name(word: Str) -> Name { Name.of(word) else fail Rejection.bad }

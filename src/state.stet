@@ -120,6 +120,13 @@ pub fn State.apply(edit self, name: Name, write: Write) -> Int {
     }
   }
 
+  // An amendment that names any version but the stored one changes no seal.
+  claim if write is :amend(amendment) and amendment.names_another((old self).version_of(name)) {
+    every recording: Name, passage: Text {
+      @seal_of(recording, passage) == (old self).seal_of(recording, passage)
+    }
+  }
+
   // An accepted upload is stored in the place that it was sent for, and no other audio changes.
   claim every key: PieceKey {
     if succeeds and write is :put(track, index, _, bytes) and key == (name, track, index) {
@@ -176,7 +183,7 @@ pub spec fn State.has_applied(self, before: State, name: Name, write: Write, ver
 // names it and them.
 pub spec fn State.keeps_seals(self, before: State, name: Name, write: Write) -> Bool {
   every recording: Name, passage: Text {
-    is_lifted = recording == name and write is :amend(:unseal(lifted)) and lifted == passage
+    is_lifted = recording == name and write is :amend(:unseal(lifted, _)) and lifted == passage
     if before.seal_of(recording, passage) is some(was) and not is_lifted {
       @seal_of(recording, passage) is some(now)
         and every turn in was.turns {
@@ -190,7 +197,7 @@ pub spec fn State.keeps_seals(self, before: State, name: Name, write: Write) -> 
         and every person in now.cleared {
           was.cleared.has(person)
             or (recording == name
-              and write is :amend(:clear(seal, cleared))
+              and write is :amend(:clear(seal, cleared, _))
               and seal == passage
               and cleared == person)
         }

@@ -73,7 +73,7 @@ test "a waveform follows just one version, and shows nothing that's sealed when 
       () => tasks.all(
         () => {
           save(:amend(:recut("p", 1, [turn(4, 5)])))
-          save(:amend(:unseal("p")))
+          save(:amend(:unseal("p", none)))
         },
         () => for _ in 0..4 {
           began_at = current_version()
