@@ -21,6 +21,7 @@ None.
 15. Neither of them changes who is cleared, or any other seal.
 16. A waveform's columns follow each other with no gap or overlap, wherever the pieces are cut.
 17. Asking for a waveform changes nothing that's stored.
+18. An UNSEAL or a CLEAR that names any version but the current one changes nothing.
 
 ## Other rules
 - A person is cleared for one seal at a time, with all of its turns, even those that are added later. A clerk needs clearing like anyone else.
@@ -34,7 +35,8 @@ None.
 - An interpretation can't begin before its passage does. It may overlap it, or come any time later.
 - Where seals overlap, a person has to be cleared for all of them to hear the overlap.
 - Only RECUT moves or drops a turn, and it can't drop them all. Lifting a seal forgets who was cleared for it.
-- Any change to the recording's order makes a RECUT stale, even a CLEAR for another seal. One that lists exactly the turns that the seal has is never stale.
+- Any change to the recording's order makes a RECUT, or an UNSEAL or a CLEAR with a version, stale, even a CLEAR for another seal. One that would change nothing is never stale.
+- The log gives an UNSEAL's or a CLEAR's version as it was sent, even if it wasn't the current one.
 - Two turns are the same only if both of their stretches are. Turns that overlap or touch are never merged.
 - An order holds 2,000 turns, as counted after the request. A turn counts once for each seal that has it.
 - An amendment that changes nothing keeps the version, and is logged like any other.

@@ -1083,6 +1083,23 @@ test "a CLEAR that's repeated with its version doesn't undo a colleague's REVOKE
   })
 }
 
+test "of clerks who uncover words at once under one version, only the first does" {
+  requests = ["UNSEAL ondas p 2", "UNSEAL ondas q 2", "CLEAR ondas q ana 2"]
+  with_server(() => {
+    publish_ondas()
+    expect send("rosa", "SEAL ondas p voz 0 1 sala 0 1") == "OK 1"
+    expect send("rosa", "SEAL ondas q voz 6 8 sala 6 8") == "OK 2"
+    for desk in 0..3 {
+      expect send("desk-{desk}", "AUTH {token_of("rosa")}") == "OK rosa clerk"
+    }
+
+    replies =
+      simulate(only: [], () => tasks.map_index(3, desk => send("desk-{desk}", requests[desk])))
+    expect replies.join(", ") is "OK 3, ERR stale, ERR stale" | "ERR stale, OK 3, ERR missing"
+      | "ERR stale, ERR stale, OK 3"
+  })
+}
+
 // ## Secrecy
 
 const possible_words = ["Bb", "Xx", "\0\0"]

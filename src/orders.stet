@@ -167,8 +167,9 @@ pub fn Order.amend(edit self, layout: Layout, version: Int, amendment: Amendment
     :seal(name, turn) => @seal(layout, name, turn)
     :extend(name, turns) => @extend(layout, name, turns)
     :recut(name, based_on, turns) => @recut(layout, name, turns, is_current: based_on == version)
-    :unseal(name, _) => @unseal(name)
-    :clear(name, person, _) => @clear(name, person)
+    :unseal(name, based_on) => @unseal(name, is_current: (based_on else version) == version)
+    :clear(name, person, based_on) =>
+      @clear(name, person, is_current: (based_on else version) == version)
     :revoke(name, person) => @revoke(name, person)
   }
 }
@@ -313,13 +314,18 @@ fn Turn.is_linked(self, layout: Layout) -> Bool {
   is_on_right_track and @interpretation.start >= @original.start
 }
 
-fn Order.unseal(edit self, name: Name) {
-  if @seals.swap_remove(name) is none { fail Rejection.missing }
+fn Order.unseal(edit self, name: Name, is_current: Bool) {
+  if not @seals.has(name) { fail Rejection.missing }
+  if not is_current { fail Rejection.stale }
+  @seals.swap_remove(name)
 }
 
-fn Order.clear(edit self, name: Name, person: Name) {
+// As with a RECUT, one that changes nothing needn't be current.
+fn Order.clear(edit self, name: Name, person: Name, is_current: Bool) {
   edit seal = @seals.get(name) else fail Rejection.missing
-  if seal.cleared.size >= max_cleared and not seal.cleared.has(person) { fail Rejection.full }
+  if seal.cleared.has(person) { return }
+  if seal.cleared.size >= max_cleared { fail Rejection.full }
+  if not is_current { fail Rejection.stale }
   seal.cleared.add(person)
 }
 

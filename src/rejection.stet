@@ -6,7 +6,7 @@ pub type Rejection =
   | denied      // Only a clerk may do that.
   | missing     // There's no such recording or sealed passage.
   | exists      // The name is taken by something different.
-  | stale       // The order has changed since the version that a RECUT names.
+  | stale       // The order has changed since the version that a RECUT, an UNSEAL or a CLEAR names.
   | full        // There's no room for another.
   | range       // The recording has no such track, piece or sample, or a column is too wide.
   | size        // The upload isn't the size of that piece.
