@@ -1,111 +1,15 @@
 #!/usr/bin/env python3
-"""Runs the built server at its limits, with real sockets, many callers at once and a kill.
-
-The test runner sets PROGRAM and PORT, and starts this in an empty folder.
-"""
+"""Runs the built server at its limits, with real sockets, many callers at once and a kill."""
 import os
 import random
-import resource
 import signal
-import socket
-import subprocess
 import time
-from array import array
 from concurrent.futures import ThreadPoolExecutor
 from functools import partial
-from hashlib import sha256
 
-PORT = int(os.environ["PORT"])
-CROWD = [f"person{number}" for number in range(200)]
-LONG_NAMES = [f"{number:0128}" for number in range(100)]
-ROLES = {"rosa": 2, "ana": 1, "beto": 1} | {person: 1 for person in CROWD + LONG_NAMES}
+from harness import CROWD, LONG_NAMES, ROLES, Busy, Client, cut, peaks_of, start_server, write_tokens
+
 FEW_FILES = 256  # With this many file descriptors, the server has room for 160 connections.
-
-
-def write_tokens(people):
-    with open("tokens.new", "w") as tokens:
-        tokens.writelines(f"{name} {ROLES[name]} {name}-0123456789abcdef\n" for name in people)
-    os.replace("tokens.new", "tokens")
-
-
-def start_server(max_files=None):
-    def limit_files():
-        if max_files:
-            resource.setrlimit(resource.RLIMIT_NOFILE, (max_files, max_files))
-
-    command = [os.environ["PROGRAM"], "--listen", f"127.0.0.1:{PORT}", "--tokens", "tokens"]
-    with open("server.log", "a") as log:
-        server = subprocess.Popen(
-            command, stdout=subprocess.PIPE, stderr=log, preexec_fn=limit_files
-        )
-    assert server.stdout.readline().startswith(b"listening"), open("server.log").read()
-    return server
-
-
-class Busy(Exception):
-    """The server had no room for a connection."""
-
-
-class Client:
-    def __init__(self, person):
-        self.socket = socket.create_connection(("127.0.0.1", PORT), timeout=120)
-        self.replies = self.socket.makefile("rb")
-        self.ask(f"AUTH {person}-0123456789abcdef")
-
-    def ask(self, line, body=b""):
-        """Returns the words after OK."""
-        self.socket.sendall(f"{line}\n".encode() + body)
-        reply = self.replies.readline().decode().split()
-        if reply == ["ERR", "busy"]:
-            self.close()
-            raise Busy(line)
-        assert reply[:1] == ["OK"], f"{line} gave {reply}"
-        return reply[1:]
-
-    def ask_with_turns(self, command, turns):
-        return self.ask(f"{command} {len(turns)}", "".join(f"{turn}\n" for turn in turns).encode())
-
-    def send(self, line):
-        self.socket.sendall(f"{line}\n".encode())
-
-    def close(self):
-        self.replies.close()
-        self.socket.close()
-
-    def upload(self, recording, rate, tracks):
-        length = len(next(iter(tracks.values()))) // 2
-        self.ask(f"CREATE {recording} {rate} {length} {' '.join(tracks)}")
-        for track, samples in tracks.items():
-            for index, piece in enumerate(cut(samples, rate)):
-                digest = sha256(piece).hexdigest()
-                self.ask(f"PUT {recording} {track} {index} {len(piece)} {digest}", piece)
-        self.ask(f"PUBLISH {recording}")
-
-    def get(self, recording, track, index):
-        _, size, digest = self.ask(f"GET {recording} {track} {index}")
-        piece = self.replies.read(int(size))
-        assert sha256(piece).hexdigest() == digest
-        return piece
-
-    def stale(self, recording, track, held):
-        body = "".join(f"{index} {sha256(piece).hexdigest()}\n" for index, piece in enumerate(held))
-        _, count = self.ask(f"REPAIR {recording} {track} {len(held)}", body.encode())
-        return [int(self.replies.readline()) for _ in range(int(count))]
-
-    def peaks(self, recording, track, start, width, count):
-        """Returns the version, and each column's lowest and highest sample."""
-        version, size = self.ask(f"PEAKS {recording} {track} {start} {width} {count}")
-        lines = [self.replies.readline().split() for _ in range(int(size))]
-        return int(version), [(int(low), int(high)) for low, high in lines]
-
-
-def peaks_of(samples, width):
-    columns = [array("h", column) for column in cut(samples, width)]
-    return [(min(column), max(column)) for column in columns]
-
-
-def cut(samples, rate):
-    return [bytes(samples[at : at + 2 * rate]) for at in range(0, len(samples), 2 * rate)]
 
 
 def silence(samples, start, end):
