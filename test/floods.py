@@ -1,0 +1,81 @@
+#!/usr/bin/env python3
+"""Has callers go on sending after they've been refused, while a clerk keeps signing in to seal."""
+import resource
+import socket
+import time
+from concurrent.futures import ThreadPoolExecutor
+from itertools import count
+
+from harness import PORT, ROLES, Client, start_server, write_tokens
+
+SEAL_NAMES = (f"p{number}" for number in count())
+
+
+def sign_in_line(person):
+    return f"AUTH {person}-0123456789abcdef\n".encode()
+
+
+def try_to_send(connection, line):
+    """Returns whether the connection is still there."""
+    try:
+        connection.send(line)
+    except BlockingIOError:
+        pass
+    except OSError:
+        connection.close()
+        return False
+    return True
+
+
+def flood(opening, per_second, pause, seconds):
+    """Sends `opening` on each new connection, and then INFO after each pause until it's dropped."""
+    connections, opened, began = [], 0, time.monotonic()
+    while (elapsed := time.monotonic() - began) < seconds:
+        connections = [each for each in connections if try_to_send(each, b"INFO h\n")]
+        while opened < elapsed * per_second:
+            connection = socket.create_connection(("127.0.0.1", PORT), timeout=30)
+            connection.setblocking(False)
+            if try_to_send(connection, opening):
+                connections.append(connection)
+            opened += 1
+        time.sleep(max(0, began + elapsed + pause - time.monotonic()))
+
+    for connection in connections:
+        connection.close()
+
+
+def check_clerk_seals_during(opening, per_second, pause, seconds):
+    with ThreadPoolExecutor(1) as pool:
+        flooding = pool.submit(flood, opening, per_second, pause, seconds)
+        while not flooding.done():
+            began = time.monotonic()
+            clerk = Client("rosa")
+            clerk.ask(f"SEAL h {next(SEAL_NAMES)} q 0 1 q 0 1")
+            clerk.close()
+            assert time.monotonic() - began < 5, "a clerk had to wait"
+            check_one_who_waits(sign_in_line("nadie"), b"ERR token\n")
+            time.sleep(0.25)
+        flooding.result()
+
+
+def check_one_who_waits(request, replies):
+    with socket.create_connection(("127.0.0.1", PORT), timeout=30) as connection:
+        connection.sendall(request)
+        time.sleep(0.05)
+        assert connection.makefile("rb").read() == replies
+
+
+def main():
+    _, max_files = resource.getrlimit(resource.RLIMIT_NOFILE)
+    resource.setrlimit(resource.RLIMIT_NOFILE, (max_files, max_files))
+    write_tokens(ROLES)
+    server = start_server(1_024)
+    try:
+        Client("rosa").upload("h", 2, {"q": b"AaBbCcDd"})
+        check_clerk_seals_during(sign_in_line("ana"), per_second=100, pause=0.05, seconds=12)
+        check_clerk_seals_during(sign_in_line("ana"), per_second=300, pause=0.02, seconds=6)
+    finally:
+        server.kill()
+
+
+main()
