@@ -6,7 +6,7 @@ import time
 from concurrent.futures import ThreadPoolExecutor
 from itertools import count
 
-from harness import PORT, ROLES, Client, start_server, write_tokens
+from harness import CROWD, PORT, ROLES, Client, start_server, write_tokens
 
 SEAL_NAMES = (f"p{number}" for number in count())
 
@@ -58,6 +58,28 @@ def check_clerk_seals_during(opening, per_second, pause, seconds):
         flooding.result()
 
 
+def check_every_ending():
+    """However the server ends a connection, one who waits reads why, and a flood does no harm."""
+    welcome, long_line = b"OK beto interpreter\n", b"x" * 5_000 + b"\n"
+    endings = [
+        (sign_in_line("nadie"), b"ERR token\n"),
+        (long_line, b"ERR bad\n"),
+        (b"GET / HTTP/1.1\r\n", b""),
+        (sign_in_line("beto") + b"nonsense\n", welcome + b"ERR bad\n"),
+        (sign_in_line("beto") + long_line, welcome + b"ERR bad\n"),
+    ]
+    for opening, replies in endings:
+        check_one_who_waits(opening, replies)
+
+    # The interpreters hold nearly all that they may, which leaves little but the clerks' eighth.
+    crowd = [Client(person) for person in CROWD for _ in range(3)]
+    for opening, _ in endings:
+        check_clerk_seals_during(opening, per_second=300, pause=0.02, seconds=2)
+
+    for client in crowd:
+        client.close()
+
+
 def check_one_who_waits(request, replies):
     with socket.create_connection(("127.0.0.1", PORT), timeout=30) as connection:
         connection.sendall(request)
@@ -72,6 +94,7 @@ def main():
     server = start_server(1_024)
     try:
         Client("rosa").upload("h", 2, {"q": b"AaBbCcDd"})
+        check_every_ending()
         check_clerk_seals_during(sign_in_line("ana"), per_second=100, pause=0.05, seconds=12)
         check_clerk_seals_during(sign_in_line("ana"), per_second=300, pause=0.02, seconds=6)
     finally:
