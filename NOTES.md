@@ -55,4 +55,5 @@ None.
 - All of a waveform follows one version of the order, which its reply gives. If a clerk withholds more of it while it's being drawn, it's brought up to date before it's sent, however many times that takes. Any other change meanwhile may only show in the next one.
 - REPAIR also lists a piece that was damaged or cut short on the caller's side.
 - Room for a connection is decided when it signs in, by the role that its token has then. Clerks share the room too, so one with many connections may be refused another.
+- A connection keeps its room until it's closed, which after an error takes up to eight seconds if its caller goes on sending.
 - A connection is closed after five idle minutes, or a minute's silence partway through a request.

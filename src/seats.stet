@@ -1,26 +1,27 @@
 // Shares the listener's connections among the people who sign in, so that nobody can crowd out a
 // clerk. The listener's own limit is for each address, and behind a tunnel there's only one.
+import net
 import ./access { Caller, Role }
 
-pub shared port Seats = Seating { take_seat, release }
+pub shared port Seats = Seating { take_seat }
 
-// A connection holds one from its sign-in until it ends.
-pub unique type Seat { id: Int } cleanup Seats.release(id)
+// A connection holds a seat from its sign-in until its socket is closed. That may be seconds after
+// its last reply, since the listener waits for a caller who is still sending.
+pub type Seating { capacity: Size, taken: List<Seat> = [] }
 
-pub type Seating { capacity: Size, owners: Map<Int, Text> = Map(), next_id: Int = 0 }
+data Seat { socket: net.ConnId, owner: Text }
 
 pub fn Seating.new(capacity: Size) -> Seating { Seating { capacity } }
 
-pub fn Seating.take_seat(edit self, caller: Caller) -> Seat? {
-  held = @owners.count((_, owner) => owner == caller.name)
-  if not has_room(@capacity, @owners.size, held, caller.role) { return none }
+// Returns false if there's no room for this caller.
+pub fn Seating.take_seat(edit self, caller: Caller, socket: net.ConnId) -> Bool {
+  @taken.retain(seat => Net.is_open(seat.socket))
+  held = @taken.count(seat => seat.owner == caller.name)
+  if not has_room(@capacity, @taken.size, held, caller.role) { return false }
 
-  @next_id += 1
-  @owners[@next_id] = caller.name
-  Seat { id: @next_id }
+  @taken.push(Seat { socket, owner: caller.name })
+  true
 }
-
-pub fn Seating.release(edit self, id: Int) { @owners.swap_remove(id) }
 
 // Whether someone who holds `held` of the seats that are taken may have another. They have to hold
 // fewer than are still free, and the last eighth is free only to clerks.

@@ -38,12 +38,16 @@ pub fn handle_connection(edit connection: listener.Connection) {
     }
   }
 
-  signed_in = sign_in(edit connection) catch Rejection(reason) {
-    return connection.send("ERR {reason.name}\n")
+  signed_in = sign_in(edit connection) catch e {
+    match e {
+      Rejection(reason) => return turn_away(edit connection, reason.name)
+      listener.EndReason(:too_long) => return turn_away(edit connection, "bad")
+      listener.EndReason(reason) => fail reason
+    }
   }
 
-  (token, caller) = signed_in else return connection.send("ERR token\n")
-  _seat = Seats.take_seat(caller) else return connection.send("ERR busy\n")
+  (token, caller) = signed_in else return turn_away(edit connection, "token")
+  if not Seats.take_seat(caller, connection.socket) { return turn_away(edit connection, "busy") }
   connection.send("OK {caller.name} {caller.role.name}\n")
 
   loop {
@@ -75,6 +79,18 @@ fn sign_in(edit connection: listener.Connection) -> (Text, Caller)? {
   token = try protocol.read_sign_in(edit connection)
   caller = try access.identify(connection.socket, token)
   (token, caller)
+}
+
+// Refuses a connection that has no seat. It's closed at once, or the listener would keep it while
+// the caller went on sending, in room that's kept for clerks.
+fn turn_away(edit connection: listener.Connection, error: Str) {
+  connection.send("ERR {error}\n")
+  connection.flush()
+
+  // Closing over unread input resets the connection, which could lose the error.
+  var unread = List<u8>()
+  _ = Net.read_some(connection.socket, edit unread, max_piece_size)
+  Net.close(connection.socket)
 }
 
 fn respond(edit connection: listener.Connection, token: Str) -> List<u8> {
