@@ -39,6 +39,14 @@ class Busy(Exception):
     """The server had no room for a connection."""
 
 
+class Refused(Exception):
+    """A request got any other error."""
+
+    def __init__(self, line, error):
+        super().__init__(f"{line} gave ERR {error}")
+        self.error = error
+
+
 class Client:
     def __init__(self, person):
         self.socket = socket.create_connection(("127.0.0.1", PORT), timeout=120)
@@ -52,6 +60,8 @@ class Client:
         if reply == ["ERR", "busy"]:
             self.close()
             raise Busy(line)
+        if reply[:1] == ["ERR"]:
+            raise Refused(line, reply[1])
         assert reply[:1] == ["OK"], f"{line} gave {reply}"
         return reply[1:]
 
@@ -65,13 +75,15 @@ class Client:
         self.replies.close()
         self.socket.close()
 
+    def put(self, recording, track, index, piece):
+        self.ask(f"PUT {recording} {track} {index} {len(piece)} {sha256(piece).hexdigest()}", piece)
+
     def upload(self, recording, rate, tracks):
         length = len(next(iter(tracks.values()))) // 2
         self.ask(f"CREATE {recording} {rate} {length} {' '.join(tracks)}")
         for track, samples in tracks.items():
             for index, piece in enumerate(cut(samples, rate)):
-                digest = sha256(piece).hexdigest()
-                self.ask(f"PUT {recording} {track} {index} {len(piece)} {digest}", piece)
+                self.put(recording, track, index, piece)
         self.ask(f"PUBLISH {recording}")
 
     def get(self, recording, track, index):
@@ -90,6 +102,31 @@ class Client:
         version, size = self.ask(f"PEAKS {recording} {track} {start} {width} {count}")
         lines = [self.replies.readline().split() for _ in range(int(size))]
         return int(version), [(int(low), int(high)) for low, high in lines]
+
+
+def full_hearing(rng):
+    """Yields each piece of two hours of the tracks q and e at 48 kHz, with its track and index."""
+    for track in ["q", "e"]:
+        for index in range(7_200):
+            yield track, index, rng.randbytes(96_000)
+
+
+def check_clerk_seals_in_a_crowd(seal):
+    """Eight interpreters take turns to open connections, until each has been told ERR busy."""
+    clients, waiting = [], CROWD[:8]
+    while waiting:
+        person = waiting.pop(0)
+        try:
+            clients.append(Client(person))
+            waiting.append(person)
+        except Busy:
+            pass
+
+    assert len(clients) >= 8
+    clients.append(Client("luz"))
+    clients[-1].ask(seal)
+    for client in clients:
+        client.close()
 
 
 def peaks_of(samples, width):
