@@ -1,6 +1,5 @@
 #!/usr/bin/env python3
 """Has callers go on sending after they've been refused, while a clerk keeps signing in to seal."""
-import resource
 import socket
 import time
 from concurrent.futures import ThreadPoolExecutor
@@ -88,8 +87,6 @@ def check_one_who_waits(request, replies):
 
 
 def main():
-    _, max_files = resource.getrlimit(resource.RLIMIT_NOFILE)
-    resource.setrlimit(resource.RLIMIT_NOFILE, (max_files, max_files))
     write_tokens(ROLES)
     server = start_server(1_024)
     try:

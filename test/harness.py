@@ -14,6 +14,10 @@ CROWD = [f"person{number}" for number in range(200)]
 LONG_NAMES = [f"{number:0128}" for number in range(100)]
 ROLES = {"rosa": 2, "luz": 2} | {person: 1 for person in ["ana", "beto"] + CROWD + LONG_NAMES}
 
+# A script holds more connections than a shell's usual limit allows.
+_, MAX_FILES = resource.getrlimit(resource.RLIMIT_NOFILE)
+resource.setrlimit(resource.RLIMIT_NOFILE, (MAX_FILES, MAX_FILES))
+
 
 def write_tokens(people):
     with open("tokens.new", "w") as tokens:
@@ -21,15 +25,16 @@ def write_tokens(people):
     os.replace("tokens.new", "tokens")
 
 
-def start_server(max_files=None):
+def start_server(max_files=None, memory=None):
     def limit_files():
         if max_files:
             resource.setrlimit(resource.RLIMIT_NOFILE, (max_files, max_files))
 
     command = [os.environ["PROGRAM"], "--listen", f"127.0.0.1:{PORT}", "--tokens", "tokens"]
+    env = os.environ | ({"STET_MEMORY": memory} if memory else {})
     with open("server.log", "a") as log:
         server = subprocess.Popen(
-            command, stdout=subprocess.PIPE, stderr=log, preexec_fn=limit_files
+            command, stdout=subprocess.PIPE, stderr=log, env=env, preexec_fn=limit_files
         )
     assert server.stdout.readline().startswith(b"listening"), open("server.log").read()
     return server
