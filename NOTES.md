@@ -1,7 +1,7 @@
 # Notes
 
 ## Open questions
-None.
+1. **Is the rule for the archive too cautious?** It allows for the store's worst case, and keeps the 704 connections that `ulimit -n 1024` gave. So that limit holds two full hearings, and an archive of 20 needs 6,952 before it will start.
 
 ## Rules that must always hold
 1. Once a passage is sealed, neither it nor its linked interpretation is sent to someone who isn't cleared for it, even as a waveform.
@@ -11,7 +11,7 @@ None.
 5. A seal or a piece that the server confirmed is still there after a crash.
 6. Nobody hears a recording before a clerk publishes it, and after that its audio never changes.
 7. A turn stays sealed, in both of its stretches, until its seal is lifted or a RECUT that names the current version leaves it out, whatever else is done to the recording.
-8. However many connections interpreters open and keep, a clerk can still sign in and seal.
+8. However large an archive the server has accepted, and however many connections interpreters open and keep, a clerk can sign in and seal.
 9. Two seconds after the tokens file stops listing a token with the role 1 or 2, no new request is served for it, whatever else is wrong with the file.
 10. Trouble with the tokens file never changes a seal or a clearance.
 11. What the log says about the tokens file never shows a token.
@@ -22,6 +22,7 @@ None.
 16. A waveform's columns follow each other with no gap or overlap, wherever the pieces are cut.
 17. Asking for a waveform changes nothing that's stored.
 18. An UNSEAL or a CLEAR that names any version but the current one changes nothing.
+19. An archive that was accepted under a file limit restarts under it.
 
 ## Other rules
 - A person is cleared for one seal at a time, with all of its turns, even those that are added later. A clerk needs clearing like anyone else.
@@ -49,7 +50,9 @@ None.
 - A name that's listed with both the roles 1 and 2 is an interpreter.
 - Names are compared byte for byte, so case and accents matter.
 - A draft is `missing` to an interpreter, and to anyone's GET, REPAIR or PEAKS.
-- A track is uploaded in order, and a draft's pieces can be replaced.
+- A track is uploaded in order, and a draft's pieces can be replaced, even when the archive is full.
+- A PUT gets `ERR full` only if nothing else is wrong with it. CREATE sets no room aside, so an abandoned draft takes only what was uploaded.
+- If a draft is too damaged to be measured, the server logs that and starts, and new pieces get `ERR down`.
 - REPAIR answers under the order as it was when it began, and gives that version. A seal that's confirmed meanwhile shows in the next one.
 - A withheld sample counts as 0 in a waveform at every width, and the reply doesn't mark it.
 - All of a waveform follows one version of the order, which its reply gives. If a clerk withholds more of it while it's being drawn, it's brought up to date before it's sent, however many times that takes. Any other change meanwhile may only show in the next one.

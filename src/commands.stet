@@ -7,6 +7,7 @@ import server/store
 import ./access { Caller }
 import ./columns { Peak }
 import ./delivery
+import ./file_limit
 import ./layout { Span }
 import ./names { Name }
 import ./orders { Amendment, Turn }
@@ -174,16 +175,17 @@ fn add_turn(edit line: LogLine, turn: Turn) {
 
 fn save(name: Name, write: Write) -> Int {
   // This write is applied, and no other. It has been stored by the time this returns.
-  claim before State.apply(_, recording, applied) { recording == name and applied == write }
+  claim before State.apply(_, recording, applied, _) { recording == name and applied == write }
   claim if succeeds {
     State.apply returned _ and saved_state.Database.change returned _
   }
 
+  room = file_limit.archive_room()
   database.change(rules.no_caller(), (state, _) => {
     claim state.keeps_seals(old state, name, write)
     claim if succeeds { state.has_applied(old state, name, write, result) }
 
-    state.apply(name, write)
+    state.apply(name, write, room)
   })
 }
 

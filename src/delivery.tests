@@ -17,7 +17,10 @@ const turn: Turn = Turn {
 }
 
 fn save(write: Write) {
-  _ = database.change(rules.no_caller(), (state, _) => state.apply("h", write))
+  _ = database.change(
+    rules.no_caller(),
+    (state, _) => state.apply("h", write, room: Int.max_value()),
+  )
 }
 
 // Nothing waits between the two calls, so they have to see the same order.

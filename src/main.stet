@@ -10,6 +10,8 @@ import server/config
 import server/listener
 import server/saved_state
 import server/saved_state_disk
+import server/store
+import ./file_limit
 import ./seats { Seating, Seats }
 import ./secrecy
 import ./state { database }
@@ -47,13 +49,26 @@ fn run_listener(options: Options) {
   has_listened = listener.serve(
     options.listen.host,
     options.listen.port,
-    talk.options,
+    talk.options(),
     port => Console.line("listening on {options.listen.line_with_port(port)}"),
     connection => talk.handle_connection(edit connection),
     talk.send_goodbye,
     background: () => tokens_file.follow(options.tokens.path()),
   )
   if not has_listened { tasks.quit(1) }
+}
+
+fn check_file_limit() {
+  // Damage to one draft mustn't keep the clerks from sealing the rest.
+  size = store.read_state(database.state(), state => state.archive_size()) catch e {
+    Log.line("the archive couldn't be measured, so the file limit may be too low for it: {e}")
+    0
+  }
+
+  (needed, limit) = (file_limit.needed_for(size), file_limit.current())
+  if limit < needed {
+    fail config.exit_error(1, "this archive needs a file limit of {needed}, but it's {limit}")
+  }
 }
 
 // The exit code is 2 for a bad option, 3 if the data is in use, 4 if it's damaged, and 1 for any
@@ -63,9 +78,10 @@ fn main() {
   options = cli.read<Options>("hearings")
   data: Path = options.data?.path() else "data"
   _ = config.tokens_from_file(options.tokens.path())  // It doesn't start with a bad file.
-  with Readings = LatestReading(),
-      Seats = Seating(talk.options.effective_max_connections()),
-      saved_state.Store = saved_state_disk.open_in(database, data) {
-    database.upkeep().run(() => run_listener(options))
+  with saved_state.Store = saved_state_disk.open_in(database, data) {
+    check_file_limit()
+    with Readings = LatestReading(), Seats = Seating(talk.options().effective_max_connections()) {
+      database.upkeep().run(() => run_listener(options))
+    }
   }
 }

@@ -7,7 +7,7 @@ pub type Rejection =
   | missing     // There's no such recording or sealed passage.
   | exists      // The name is taken by something different.
   | stale       // The order has changed since the version that a RECUT, an UNSEAL or a CLEAR names.
-  | full        // There's no room for another.
+  | full        // There's no room for another, or the file limit has none for a piece.
   | range       // The recording has no such track, piece or sample, or a column is too wide.
   | size        // The upload isn't the size of that piece.
   | checksum    // The upload doesn't match its digest.

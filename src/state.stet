@@ -2,13 +2,14 @@
 import sha256
 import server/saved_state
 import server/store
-import ./layout { Layout }
+import ./layout { bytes_per_sample, Layout }
 import ./names { Name }
 import ./orders { Amendment, Order, Seal }
 import ./pieces { Digest, Fingerprint, Piece }
 import ./rejection { Rejection }
 
 const max_recordings = 1_000_000
+const piece_overhead = 1_024  // Ample for a piece's fingerprint, and the keys of both.
 
 // A recording begins as a draft, which only clerks can see.
 pub data Recording {
@@ -24,6 +25,7 @@ pub type State {
   pub readonly recordings: store.Table<Name, Recording> = store.Table(max_rows: max_recordings),
   pieces: store.Table<PieceKey, Piece, store.OnDisk> = store.Table(),
   fingerprints: store.Table<PieceKey, Fingerprint, store.OnDisk> = store.Table(),
+  totals: store.Table<Text, Int, store.Unsaved> = store.Table(),  // It caches `archive_size`.
 }
 
 pub State is store.Tables
@@ -101,9 +103,9 @@ spec fn State.has_no_gaps(self) -> Bool {
 
 pub proof fn new_state_is_valid() { claim State {}.is_valid() and State {}.has_no_gaps() }
 
-// This is the only way for other modules to change the State. Returns the version of the
-// recording's order afterward.
-pub fn State.apply(edit self, name: Name, write: Write) -> Int {
+// This is the only way for other modules to change the State. The archive may grow to the size
+// `room`. Returns the version of the recording's order afterward.
+pub fn State.apply(edit self, name: Name, write: Write, room: Int) -> Int {
   claim @keeps_seals(old self, name, write)
   claim if succeeds { @has_applied(old self, name, write, result) }
 
@@ -145,7 +147,7 @@ pub fn State.apply(edit self, name: Name, write: Write) -> Int {
 
   match write {
     :create(layout) => @create(name, layout)
-    :put(track, index, digest, bytes) => @upload(name, track, index, bytes, digest)
+    :put(track, index, digest, bytes) => @upload(name, track, index, bytes, digest, room)
     :publish => @publish(name)
     :amend(amendment) => @amend(name, amendment)
   }
@@ -275,14 +277,52 @@ pub fn State.uploaded_count(self, name: Name, track: Name) -> Int {
   @fingerprints.count_under((name, track))
 }
 
-// Adds a track's next piece, or replaces an earlier one.
-fn State.upload(edit self, name: Name, track: Name, index: Int, bytes: [u8], digest: Digest) {
+// The bytes that all of the pieces take in the store, or a little more.
+pub fn State.archive_size(self) -> Int { @totals.get("archive") else @count_archive() }
+
+fn State.count_archive(self) -> Int {
+  var size = 0
+  for row in @recordings.all() {
+    Recording { layout, is_published, .. } = row.value()
+    count = if is_published {
+      layout.tracks.size * layout.piece_count()
+    } else {
+      @fingerprints.count_under(row.key())
+    }
+
+    size += count * stored_size(layout)
+  }
+
+  size
+}
+
+// A track's last piece counts as much as its first.
+fn stored_size(layout: Layout) -> Int {
+  bytes_per_sample * min(layout.rate, layout.length) + piece_overhead
+}
+
+// Adds a track's next piece if there's room, or replaces an earlier one.
+fn State.upload(
+  edit self,
+  name: Name,
+  track: Name,
+  index: Int,
+  bytes: [u8],
+  digest: Digest,
+  room: Int,
+) {
   recording = @recording(name)
   if recording.is_published { fail Rejection.published }
   span = recording.layout.span_of_piece(track, index)
   if index > 0 and not @fingerprints.has((name, track, index - 1)) { fail Rejection.incomplete }
 
   (piece, fingerprint) = pieces.receive(span, bytes, digest)
+  if not @fingerprints.has((name, track, index)) {
+    size = @archive_size() + stored_size(recording.layout)
+    if size > room { fail Rejection.full }
+    @totals.put("archive", size)
+  }
+
   @pieces.put((name, track, index), piece)
   @fingerprints.put((name, track, index), fingerprint)
 }

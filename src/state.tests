@@ -11,7 +11,9 @@ const turn: Turn = Turn {
 }
 
 fn upload(edit state: State, name: Name, sample: [u8]) {
-  for track in one_piece.tracks { state.upload(name, track, 0, sample, sha256.sha256(sample)) }
+  for track in one_piece.tracks {
+    state.upload(name, track, 0, sample, sha256.sha256(sample), room: Int.max_value())
+  }
 }
 
 // Returns whether the rules allow this edit to a State that has a draft and a published recording.
@@ -62,4 +64,50 @@ test "an order and its version change together, one step at a time" {
   expect not is_allowed(state => {
     for name in ["q", "r"] { state.amend("published", :seal(name, turn)) }
   })
+}
+
+type Few = Int where 0 <= it <= 2
+type Room = Int where 0 <= it <= 10_000
+
+// The recording is named after its rate, less one. A restart forgets the cached size.
+type Upload { recording: Few, is_spanish: Bool, index: Few, is_after_restart: Bool }
+
+test "an upload is full just when it's a new piece that would take the archive past its room" (
+  uploads: List<Upload>,
+  room: Room,
+) {
+  var state = State {}, stored = Map<(Int, Text, Int), Int>()
+  for number in 0..3 {
+    rate = number + 1
+    state.create("{number}", Layout { ..one_piece, rate, length: 3 * rate })
+  }
+
+  for Upload { recording, is_spanish, index, is_after_restart } in uploads {
+    if is_after_restart { state.totals.clear() }
+    track = if is_spanish { "spanish" } else { "quechua" }
+    bytes = "ab".repeat(recording + 1)
+    write = Write.put(track, index, sha256.sha256(bytes), copy bytes.bytes)
+    if index > 0 and not stored.has((recording, track, index - 1)) {
+      expect state.apply("{recording}", write, room) fails :incomplete
+    } else if stored.has((recording, track, index))
+        or stored.values().sum() + bytes.size + 1_024 <= room {
+      _ = state.apply("{recording}", write, room)
+      stored[(recording, track, index)] = bytes.size + 1_024
+    } else {
+      expect state.apply("{recording}", write, room) fails :full
+    }
+
+    expect state.archive_size() == stored.values().sum() and state.pieces.size() == stored.size
+  }
+}
+
+test "a recording takes the same room once it's published" {
+  var state = State {}
+  for name in ["h", "h2"] {
+    state.create(name, one_piece)
+    upload(edit state, name, "ab")
+  }
+
+  state.publish("h")
+  expect state.count_archive() == 4 * (2 + 1_024) == state.archive_size()
 }

@@ -13,7 +13,10 @@ import ./state { Write }
 with Fs, Disk, FileInfo, FileControl = FakeDisk.new()
 
 fn save(write: Write) {
-  _ = database.change(rules.no_caller(), (state, _) => state.apply("h", write))
+  _ = database.change(
+    rules.no_caller(),
+    (state, _) => state.apply("h", write, room: Int.max_value()),
+  )
 }
 
 // The track's samples are 1, 2, 3 and so on, two to a second.

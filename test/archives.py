@@ -1,7 +1,7 @@
 #!/usr/bin/env python3
 """Fills archives of several shapes, and checks that each leaves the files that a clerk needs.
 
-With little memory the store's files are small, so a few hundred MB stand for many hearings.
+With little memory the store's files are small, so there a few hundred MB stand for many hearings.
 """
 import os
 import random
@@ -10,14 +10,40 @@ import socket
 from concurrent.futures import ThreadPoolExecutor
 
 from harness import (
+    CROWD,
     PORT,
     ROLES,
+    Busy,
     Client,
+    NotStarted,
     Refused,
-    check_clerk_seals_in_a_crowd,
+    full_hearing,
     start_server,
     write_tokens,
 )
+
+
+def stop(server):
+    server.kill()
+    server.wait()
+
+
+def check_clerk_seals_in_a_crowd(seal):
+    """Eight interpreters take turns to open connections, until each has been told ERR busy."""
+    clients, waiting = [], CROWD[:8]
+    while waiting:
+        person = waiting.pop(0)
+        try:
+            clients.append(Client(person))
+            waiting.append(person)
+        except Busy:
+            pass
+
+    assert len(clients) >= 8
+    clients.append(Client("luz"))
+    clients[-1].ask(seal)
+    for client in clients:
+        client.close()
 
 
 def upload_until_full(name, rate, takes):
@@ -62,23 +88,69 @@ def check_archive(max_files, memory, rates, takes):
 
         # With all the memory it likes, the server takes as many connections as it has files for.
         for restart, restart_memory in enumerate([memory, None]):
-            server.kill()
-            server.wait()
+            stop(server)
             server = start_server(max_files, restart_memory)
             check_clerk_seals_in_a_crowd(f"SEAL h after{restart} q 1 2 q 1 2")
         check_files_are_left(server, max_files)
 
-        server.kill()
-        server.wait()
+        stop(server)
         server = start_server(4_096, memory)
         Client("rosa").put(names[0], "q", counts[0], bytes(2 * rates[0]))
     finally:
-        server.kill()
-        server.wait()
+        stop(server)
+
+
+def upload_until_refused(clerk, rng):
+    """Returns the recording and the place of the piece that was refused, and its samples."""
+    for name in [f"h{number}" for number in range(8)]:
+        clerk.ask(f"CREATE {name} 48000 {7_200 * 48_000} q e")
+        for track, index, piece in full_hearing(rng):
+            try:
+                clerk.put(name, track, index, piece)
+            except Refused as refusal:
+                assert refusal.error == "full" and name != "h0", refusal
+                counts = [index, 0] if track == "q" else [7_200, index]
+                assert clerk.ask(f"UPLOADED {name}") == [str(count) for count in counts]
+                return name, track, index, piece
+        clerk.ask(f"PUBLISH {name}")
+
+
+def check_full_hearings():
+    shutil.rmtree("data", ignore_errors=True)
+    server = start_server(256)
+    try:
+        clerk = Client("rosa")
+        refused = upload_until_refused(clerk, random.Random(1))
+        assert clerk.get("h0", "q", 0) == next(full_hearing(random.Random(1)))[2]
+        clerk.ask("SEAL h0 first q 0 1 e 0 1")
+        check_clerk_seals_in_a_crowd("SEAL h0 second q 1 2 e 1 2")
+
+        stop(server)
+        server = start_server(256)
+        check_clerk_seals_in_a_crowd("SEAL h0 third q 2 3 e 2 3")
+
+        stop(server)
+        server = start_server(4_096)
+        Client("rosa").put(*refused)
+    finally:
+        stop(server)
+
+
+def check_refuses_to_start(max_files, needed):
+    try:
+        stop(start_server(max_files))
+    except NotStarted as failure:
+        assert failure.code == 1
+        assert f"needs a file limit of {needed}, but it's {max_files}" in failure.log
+    else:
+        raise AssertionError("it started with too few files")
 
 
 def main():
     write_tokens(ROLES)
+    check_refuses_to_start(64, needed=256)
+    check_full_hearings()
+    check_refuses_to_start(256, needed=644)  # Its last piece was put under a higher limit.
     check_archive(256, "64M", rates=[48_000], takes=1)
     check_archive(256, "64M", rates=[192_000], takes=8)
     check_archive(300, "128M", rates=[8_000, 44_100, 48_000, 192_000], takes=1)

@@ -36,8 +36,14 @@ def start_server(max_files=None, memory=None):
         server = subprocess.Popen(
             command, stdout=subprocess.PIPE, stderr=log, env=env, preexec_fn=limit_files
         )
-    assert server.stdout.readline().startswith(b"listening"), open("server.log").read()
+    if not server.stdout.readline().startswith(b"listening"):
+        raise NotStarted(server.wait(), open("server.log").read())
     return server
+
+
+class NotStarted(Exception):
+    def __init__(self, code, log):
+        self.code, self.log = code, log
 
 
 class Busy(Exception):
@@ -114,24 +120,6 @@ def full_hearing(rng):
     for track in ["q", "e"]:
         for index in range(7_200):
             yield track, index, rng.randbytes(96_000)
-
-
-def check_clerk_seals_in_a_crowd(seal):
-    """Eight interpreters take turns to open connections, until each has been told ERR busy."""
-    clients, waiting = [], CROWD[:8]
-    while waiting:
-        person = waiting.pop(0)
-        try:
-            clients.append(Client(person))
-            waiting.append(person)
-        except Busy:
-            pass
-
-    assert len(clients) >= 8
-    clients.append(Client("luz"))
-    clients[-1].ask(seal)
-    for client in clients:
-        client.close()
 
 
 def peaks_of(samples, width):

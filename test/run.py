@@ -9,7 +9,7 @@ from functools import partial
 
 from harness import CROWD, LONG_NAMES, ROLES, Busy, Client, cut, peaks_of, start_server, write_tokens
 
-FEW_FILES = 256  # With this many file descriptors, the server has room for 160 connections.
+FEW_FILES = 384  # With this many file descriptors, the server has room for 160 connections.
 
 
 def silence(samples, start, end):
