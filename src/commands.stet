@@ -68,6 +68,13 @@ pub fn run(caller: Caller, request: Request) -> List<u8> {
   // Asking for one changes nothing that's stored, even for a clerk.
   claim if request is :peaks(..) { saved_state.Database.change never called }
 
+  // Each read of the disk has a state of its own, since the store lets go of old ones.
+  claim before store.read_state<State>(given, _) {
+    last saved_state.Database<State>.state returned latest
+      and identical(given, latest)
+      and after store.read_state returned _ { saved_state.Database.state called }
+  }
+
   // The other requests are for clerks only, or don't look at the disk, where the audio is.
   claim if caller.role is not :clerk and request is :write(..) | :uploaded(..) | :order(..) {
     fails Rejection.denied
