@@ -23,6 +23,7 @@
 17. Asking for a waveform changes nothing that's stored.
 18. An UNSEAL or a CLEAR that names any version but the current one changes nothing.
 19. An archive that was accepted under a file limit restarts under it.
+20. However long a waveform or a repair takes, an upload doesn't make it fail.
 
 ## Other rules
 - A person is cleared for one seal at a time, with all of its turns, even those that are added later. A clerk needs clearing like anyone else.

@@ -86,12 +86,26 @@ pub fn fetch(caller: Caller, name: Name, track: Name, index: Int) -> (Int, List<
   (recording.version, piece.heard_by(caller.name, recording.order.value, span))
 }
 
+// The snapshot has to be new, since the store lets go of old ones during an upload.
 pub fn read_piece(snapshot: Frozen<State>, name: Name, track: Name, index: Int) -> Piece {
   claim if succeeds {
     identical(snapshot.stored_piece(name, track, index), some(result))
   }
 
   store.read_state(copy snapshot, state => state.piece(name, track, index))
+}
+
+// Returns a published recording, and for claims the state that it's from. The request mustn't keep
+// that state itself, which would hold on to the store's old files.
+pub fn begin_long_read(name: Name) -> (ProofOnly<State>, Recording) {
+  claim if succeeds {
+    last saved_state.Database<State>.state returned latest
+      and identical(latest.value, result.0)
+      and identical(latest.recordings.row(name), some(result.1))
+  }
+
+  snapshot = database.state()
+  (proof_only(snapshot.value), snapshot.published(name))
 }
 
 // Returns the order's version, and the indexes of the held pieces that differ from what the caller
@@ -101,34 +115,40 @@ pub fn read_piece(snapshot: Frozen<State>, name: Name, track: Name, index: Int) 
 // also tells the caller nothing about audio that's now withheld, as comparing two orders would.
 pub fn find_stale(caller: Caller, name: Name, track: Name, held: [Held]) -> (Int, List<Int>) {
   // **Repair.** It lists each held piece whose digest isn't that of what the caller may now hear,
-  // and no other.
+  // and no other. That's given that published audio doesn't change, as `State.apply` claims.
   claim if succeeds {
-    last saved_state.Database<State>.state returned state
-      and state.recordings.row(name) is some(recording)
+    last begin_long_read(name) returned (first, recording)
       and refusal(recording, track, held.map(piece => piece.index)) is none
       and result.0 == recording.version
-      and if state.is_valid() {
-        result.1 == changed(state, recording.order, caller.name, name, track, held)
+      and if first.is_valid() and every saved_state.Database<State>.state returned later {
+        later.has_audio_of(first, name)
+      } {
+        result.1 == changed(first, recording.order, caller.name, name, track, held)
       }
   }
 
+  // The order is the one from before any piece was read.
+  claim before begin_long_read(_) { store.read_state never called }
+
   claim if fails Rejection(reason) {
-    last saved_state.Database<State>.state returned state
-      and refusal(state.recordings.row(name), track, held.map(piece => piece.index)) == some(reason)
+    any saved_state.Database<State>.state returned first {
+      refusal(first.recordings.row(name), track, held.map(piece => piece.index)) == some(reason)
+    }
   }
 
-  snapshot = database.state()
-  recording = snapshot.published(name)
+  (first, recording) = begin_long_read(name)
   if not recording.layout.tracks.has(track) { fail Rejection.range }
 
   // Each piece is a read of its own, so that other callers are served in between.
   var stale = List<Int>()
   for done, piece in held {
-    invariant if snapshot.is_valid() {
-      stale == changed(snapshot, recording.order, caller.name, name, track, held[..done])
+    invariant if first.is_valid() and every saved_state.Database<State>.state returned later {
+      later.has_audio_of(first, name)
+    } {
+      stale == changed(first, recording.order, caller.name, name, track, held[..done])
     }
 
-    if piece.digest != read_digest(snapshot, caller, name, track, piece.index) {
+    if piece.digest != read_digest(first, recording, caller, name, track, piece.index) {
       stale.push(piece.index)
     }
   }
@@ -137,30 +157,50 @@ pub fn find_stale(caller: Caller, name: Name, track: Name, held: [Held]) -> (Int
 }
 
 fn read_digest(
-  snapshot: Frozen<State>,
+  first: ProofOnly<State>,
+  recording: Recording,
   caller: Caller,
   name: Name,
   track: Name,
   index: Int,
 ) -> Digest {
-  claim if succeeds {
-    refusal(snapshot.recordings.row(name), track, [index]) is none
+  proved require recording.is_published and identical(first.recordings.row(name), some(recording))
+
+  claim if succeeds { refusal(recording, track, [index]) is none }
+  claim if fails Rejection(reason) { refusal(recording, track, [index]) == some(reason) }
+
+  claim if succeeds
+      and first.is_valid()
+      and every saved_state.Database<State>.state returned later {
+        later.has_audio_of(first, name)
+      } {
+    result == sha256.sha256(heard(first, recording.order, caller.name, name, track, index))
   }
 
-  claim if fails Rejection(reason) {
-    refusal(snapshot.recordings.row(name), track, [index]) == some(reason)
-  }
-
-  claim if succeeds and snapshot.is_valid() and snapshot.recordings.row(name) is some(recording) {
-    result == sha256.sha256(heard(snapshot, recording.order, caller.name, name, track, index))
-  }
-
-  store.read_state(copy snapshot, state => current_digest(state, caller, name, track, index))
+  store.read_state(
+    database.state(),
+    state => current_digest(state, first, recording, caller, name, track, index),
+  )
 }
 
-// Most pieces have nothing silenced, and their samples needn't be read.
-fn current_digest(state: State, caller: Caller, name: Name, track: Name, index: Int) -> Digest {
-  recording = state.published(name)
+// The order is the one that the request began with. Most pieces have nothing silenced, and their
+// samples needn't be read.
+fn current_digest(
+  state: State,
+  first: ProofOnly<State>,
+  recording: Recording,
+  caller: Caller,
+  name: Name,
+  track: Name,
+  index: Int,
+) -> Digest {
+  claim if succeeds
+      and first.is_valid()
+      and state.has_audio_of(first, name)
+      and identical(first.recordings.row(name), some(recording)) {
+    result == sha256.sha256(heard(first, recording.order, caller.name, name, track, index))
+  }
+
   order = recording.order.value
   span = recording.layout.span_of_piece(track, index)
   state.fingerprint(name, track, index).heard_by(caller.name, order, span)

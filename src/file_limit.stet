@@ -4,6 +4,7 @@
 import runtime
 
 const min_limit = 256
+const max_limit = 4_194_304  // The runtime reports no more.
 
 // The listener opens this many sockets beyond its connections, to tell callers that it's full.
 const refusing_files = 64
@@ -41,8 +42,8 @@ fn room_within(limit: Int, memory: Int) -> Int {
 // The least limit that an archive of this size starts under.
 pub fn needed_for(archive_size: Int) -> Int {
   // An archive that was accepted under a limit starts under it, whatever memory there was.
-  claim every limit: Int, memory: Size {
-    if limit >= min_limit and archive_size <= room_within(limit, memory) { result <= limit }
+  claim every limit in min_limit..=max_limit, memory: Size {
+    if archive_size <= room_within(limit, memory) { result <= limit }
   }
 
   // Any limit from this one up leaves the store a file for each 16 MiB, besides its spare ones.

@@ -64,8 +64,8 @@ pub proof fn sealed_words_change_no_waveform(
   from_a: [Peak],
   from_b: [Peak],
 ) {
-  require view.start >= 0 and identical(b, Source { ..a, snapshot: b.snapshot })
-  require differ_only_where_withheld(a.snapshot, b.snapshot, a.order, a.person, a.name, view.track)
+  require view.start >= 0 and identical(b, Source { ..a, first: b.first })
+  require differ_only_where_withheld(a.first, b.first, a.order, a.person, a.name, view.track)
   require a.has_waveform(view, length, from_a) and b.has_waveform(view, length, from_b)
 
   claim from_a == from_b

@@ -138,6 +138,11 @@ pub fn State.apply(edit self, name: Name, write: Write, room: Int) -> Int {
     }
   }
 
+  // Published audio stays as it is, so a long request may read each piece from a later state.
+  claim every recording: Name {
+    if (old self).is_published(recording) { @has_audio_of(old self, recording) }
+  }
+
   // A recording is published by a PUBLISH that names it, and in no other way.
   claim every recording: Name {
     @is_published(recording)
@@ -161,6 +166,12 @@ spec fn State.version_of(self, name: Name) -> Int { @recordings.row(name)?.versi
 
 spec fn State.seal_of(self, recording: Name, passage: Str) -> Seal? {
   (try @recordings.row(recording)).order.value.seals.get(passage)
+}
+
+spec fn State.has_seals_of(self, other: State) -> Bool {
+  every recording: Name, passage: Text {
+    identical(@seal_of(recording, passage), other.seal_of(recording, passage))
+  }
 }
 
 // What a clerk may rely on once a write has been confirmed with this version.
@@ -231,6 +242,8 @@ pub fn State.published(self, name: Name) -> Recording {
 
 // Repeating this changes nothing, so that a client who lost the reply can ask again.
 fn State.create(edit self, name: Name, layout: Layout) {
+  claim @has_seals_of(old self)
+
   if @recordings.get(name) is some(existing) {
     if existing.layout != layout { fail Rejection.exists }
     return
@@ -241,6 +254,8 @@ fn State.create(edit self, name: Name, layout: Layout) {
 }
 
 fn State.publish(edit self, name: Name) {
+  claim @has_seals_of(old self)
+
   var recording = @recording(name)
   last = recording.layout.piece_count() - 1
   for track in recording.layout.tracks {
@@ -252,6 +267,12 @@ fn State.publish(edit self, name: Name) {
 }
 
 fn State.amend(edit self, name: Name, amendment: Amendment) {
+  claim every recording: Name, passage: Text {
+    if fails or recording != name or passage != amendment.name() {
+      @seal_of(recording, passage) == (old self).seal_of(recording, passage)
+    }
+  }
+
   claim if succeeds {
     passage = amendment.name()
     amendment.takes(
@@ -296,6 +317,14 @@ fn State.count_archive(self) -> Int {
   size
 }
 
+fn State.grow_archive(edit self, growth: Int, room: Int) {
+  claim identical(self, State { ..old self, totals: @totals })
+
+  size = @archive_size() + growth
+  if size > room { fail Rejection.full }
+  @totals.put("archive", size)
+}
+
 // A track's last piece counts as much as its first.
 fn stored_size(layout: Layout) -> Int {
   bytes_per_sample * min(layout.rate, layout.length) + piece_overhead
@@ -311,6 +340,8 @@ fn State.upload(
   digest: Digest,
   room: Int,
 ) {
+  claim identical(@recordings, old @recordings)
+
   recording = @recording(name)
   if recording.is_published { fail Rejection.published }
   span = recording.layout.span_of_piece(track, index)
@@ -318,9 +349,7 @@ fn State.upload(
 
   (piece, fingerprint) = pieces.receive(span, bytes, digest)
   if not @fingerprints.has((name, track, index)) {
-    size = @archive_size() + stored_size(recording.layout)
-    if size > room { fail Rejection.full }
-    @totals.put("archive", size)
+    @grow_archive(stored_size(recording.layout), room)
   }
 
   @pieces.put((name, track, index), piece)
@@ -331,6 +360,15 @@ pub spec fn State.stored_piece(self, name: Name, track: Name, index: Int) -> Pie
   @pieces.row((name, track, index))
 }
 
+// Whether a recording's pieces are the same in both. Once it's published, they always are.
+pub spec fn State.has_audio_of(self, other: State, name: Name) -> Bool {
+  every track: Name, index: Int {
+    key = (name, track, index)
+    identical(@pieces.row(key), other.pieces.row(key))
+      and identical(@fingerprints.row(key), other.fingerprints.row(key))
+  }
+}
+
 // The piece has to have been uploaded, as all of a published recording's have.
 pub fn State.piece(self, name: Name, track: Name, index: Int) -> Piece {
   claim identical(@stored_piece(name, track, index), some(result))
@@ -339,8 +377,10 @@ pub fn State.piece(self, name: Name, track: Name, index: Int) -> Piece {
 }
 
 pub fn State.fingerprint(self, name: Name, track: Name, index: Int) -> Fingerprint {
-  claim if @is_valid() {
-    @stored_piece(name, track, index) is some(piece) and result.is_of(piece)
+  claim every other: State {
+    if other.is_valid() and @has_audio_of(other, name) {
+      other.stored_piece(name, track, index) is some(piece) and result.is_of(piece)
+    }
   }
 
   @fingerprints.get((name, track, index)) else panic("every piece has a fingerprint")

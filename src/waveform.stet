@@ -5,7 +5,7 @@ import server/store
 import ./access { Caller }
 import ./columns { Columns, Peak, View }
 import ./delivery
-import ./layout { Position, Span }
+import ./layout { Layout, Position, Span }
 import ./names { Name }
 import ./orders { Order }
 import ./rejection { Rejection }
@@ -22,7 +22,8 @@ spec fn refusal(recording: Recording?, view: View) -> Rejection? {
 // without waiting for anything first, or a newer seal could be missed.
 pub fn draw(caller: Caller, name: Name, view: View) -> (Int, List<Peak>) {
   // It's the published waveform that was asked for, under the order whose version it gives. That
-  // order withholds each sample in view that the latest one does.
+  // order withholds each sample in view that the latest one does. Here and below, the audio is
+  // taken to be the same in each state that's read, as `State.apply` claims of published audio.
   claim if succeeds {
     last saved_state.Database<State>.state returned latest
       and latest.recordings.row(name) is some(newest)
@@ -33,12 +34,17 @@ pub fn draw(caller: Caller, name: Name, view: View) -> (Int, List<Peak>) {
             length = published.layout.length
             state.recordings.row(name) is some(used)
               and result.0 == used.version
-              and Source {
-                snapshot: first,
-                name,
-                person: caller.name,
-                order: used.order,
-              }.has_waveform(view, length, result.1)
+              and (if every saved_state.Database<State>.state returned later {
+                later.has_audio_of(first, name)
+              } {
+                Source {
+                  first: proof_only(first.value),
+                  name,
+                  layout: published.layout,
+                  person: caller.name,
+                  order: used.order,
+                }.has_waveform(view, length, result.1)
+              })
               and every sample in view.start..view.edge(view.count, length) {
                 if newest.order.withholds(caller.name, view.track, sample) {
                   used.order.withholds(caller.name, view.track, sample)
@@ -52,13 +58,17 @@ pub fn draw(caller: Caller, name: Name, view: View) -> (Int, List<Peak>) {
   claim if succeeds {
     last saved_state.Database<State>.state returned latest
       and latest.recordings.row(name) is some(newest)
-      and every index in 0..result.1.size {
-        start = view.start + index * view.width
-        is_sealed = every sample in start..start + view.width {
-          newest.order.withholds(caller.name, view.track, sample)
-        }
+      and if every saved_state.Database<State>.state returned state {
+        state.has_audio_of(latest, name)
+      } {
+        every index in 0..result.1.size {
+          start = view.start + index * view.width
+          is_sealed = every sample in start..start + view.width {
+            newest.order.withholds(caller.name, view.track, sample)
+          }
 
-        if is_sealed { result.1[index] == Peak { low: 0, high: 0 } }
+          if is_sealed { result.1[index] == Peak { low: 0, high: 0 } }
+        }
       }
   }
 
@@ -74,9 +84,10 @@ pub fn draw(caller: Caller, name: Name, view: View) -> (Int, List<Peak>) {
       and refusal(latest.recordings.row(name), view) == some(reason)
   }
 
-  snapshot = database.state()
-  var recording = snapshot.published(name)
-  columns = view.columns(recording.layout)
+  (first, published) = delivery.begin_long_read(name)
+  layout = published.layout
+  var recording = copy published
+  columns = view.columns(layout)
   var peaks = List.filled(columns.count(), Peak {}), stale: List<Span> = [columns.span]
   loop {
     invariant any saved_state.Database<State>.state returned state {
@@ -84,14 +95,25 @@ pub fn draw(caller: Caller, name: Name, view: View) -> (Int, List<Peak>) {
     }
 
     // Each column is right under this order, or is about to be drawn.
-    invariant every index in 0..peaks.size {
-      column = columns.at(index)
-      drawn = Source { snapshot, name, person: caller.name, order: recording.order }
-      is_stale(column, stale)
-        or drawn.has_peak(column.track, column.start, column.end, peaks[index])
+    invariant if every saved_state.Database<State>.state returned later {
+      later.has_audio_of(first, name)
+    } {
+      every index in 0..peaks.size {
+        column = columns.at(index)
+        drawn = Source { first, name, layout, person: caller.name, order: recording.order }
+        is_stale(column, stale)
+          or drawn.has_peak(column.track, column.start, column.end, peaks[index])
+      }
     }
 
-    source = Source { snapshot, name, person: caller.name, order: recording.order }
+    source = Source {
+      first,
+      name,
+      layout: copy layout,
+      person: caller.name,
+      order: recording.order,
+    }
+
     source.redraw(columns, stale, edit peaks)
 
     // A clerk may have sealed more while the disk was read. Only the columns that changed are drawn
@@ -124,8 +146,15 @@ fn stale_stretches(before: Order, after: Order, person: Str, span: Span) -> List
   changed
 }
 
-// A recording as one person may hear it under one order.
-pub data Source { snapshot: Frozen<State>, name: Name, person: Text, order: Frozen<Order> }
+// A recording as one person may hear it under one order. `first` is the state that the request
+// began with, which is only for claims. Each piece is read from the latest one.
+pub data Source {
+  first: ProofOnly<State>,
+  name: Name,
+  layout: Layout,
+  person: Text,
+  order: Frozen<Order>,
+}
 
 // The piece that was read last, which the next column may need too.
 data Excerpt { start: Position = 0, samples: List<i16> = [] }
@@ -137,7 +166,9 @@ fn Source.redraw(self, columns: Columns, stale: [Span], edit peaks: [Peak]) {
   proved require peaks.size == columns.count() and @has_track(columns.span.track, columns.span.end)
 
   claim never fails Rejection(_)
-  claim if succeeds {
+  claim if succeeds and every saved_state.Database<State>.state returned later {
+    later.has_audio_of(@first, @name)
+  } {
     every index in 0..peaks.size {
       column = columns.at(index)
       if is_stale(column, stale) {
@@ -150,6 +181,19 @@ fn Source.redraw(self, columns: Columns, stale: [Span], edit peaks: [Peak]) {
 
   var excerpt = Excerpt {}
   for index in 0..peaks.size {
+    invariant if every saved_state.Database<State>.state returned later {
+      later.has_audio_of(@first, @name)
+    } {
+      @has_excerpt(columns.span.track, excerpt) and every at in 0..peaks.size {
+        drawn = columns.at(at)
+        if at < index and is_stale(drawn, stale) {
+          @has_peak(drawn.track, drawn.start, drawn.end, peaks[at])
+        } else {
+          peaks[at] == (old peaks)[at]
+        }
+      }
+    }
+
     column = columns.at(index)
     if is_stale(column, stale) { peaks[index] = @measure(column, edit excerpt) }
   }
@@ -160,21 +204,31 @@ fn is_stale(column: Span, stale: [Span]) -> Bool {
 }
 
 fn Source.measure(self, column: Span, edit excerpt: Excerpt) -> Peak {
-  proved require @has_track(column.track, column.end) and @has_excerpt(column.track, excerpt)
+  proved require @has_track(column.track, column.end)
 
   claim never fails Rejection(_)
-  claim if succeeds {
+  claim if succeeds
+      and @has_excerpt(column.track, old excerpt)
+      and every saved_state.Database<State>.state returned later {
+        later.has_audio_of(@first, @name)
+      } {
     @has_peak(column.track, column.start, column.end, result)
       and @has_excerpt(column.track, excerpt)
   }
 
   var peak = Peak {}, from = column.start
   while from < column.end {
-    invariant column.start <= from <= column.end and @has_excerpt(column.track, excerpt)
-    invariant if from == column.start {
-      peak == Peak {}
-    } else {
-      @has_peak(column.track, column.start, from, peak)
+    invariant column.start <= from <= column.end
+    invariant if @has_excerpt(column.track, old excerpt)
+        and every saved_state.Database<State>.state returned later {
+          later.has_audio_of(@first, @name)
+        } {
+      @has_excerpt(column.track, excerpt)
+        and if from == column.start {
+          peak == Peak {}
+        } else {
+          @has_peak(column.track, column.start, from, peak)
+        }
     }
 
     if not excerpt.start <= from < excerpt.end() { excerpt = @read_around(column.track, from) }
@@ -191,14 +245,17 @@ fn Source.read_around(self, track: Name, sample: Position) -> Excerpt {
   proved require @has_track(track, sample + 1)
 
   claim never fails Rejection(_)
-  claim if succeeds {
-    @has_excerpt(track, result) and result.start <= sample < result.end()
+  claim if succeeds { result.start <= sample < result.end() }
+  claim if succeeds and every saved_state.Database<State>.state returned later {
+    later.has_audio_of(@first, @name)
+  } {
+    @has_excerpt(track, result)
   }
 
-  layout = @snapshot.published(@name).layout
-  index = sample / layout.rate
-  span = layout.span_of_piece(track, index)
-  bytes = delivery.read_piece(@snapshot, @name, track, index).heard_by(@person, @order.value, span)
+  index = sample / @layout.rate
+  span = @layout.span_of_piece(track, index)
+  bytes =
+    delivery.read_piece(database.state(), @name, track, index).heard_by(@person, @order.value, span)
   Excerpt { start: span.start, samples: bytes.load_le16s(word => i16.wrap(word)) }
 }
 
@@ -217,7 +274,7 @@ spec fn recorded(state: State, name: Name, track: Name, sample: Int) -> Int {
 
 pub spec fn Source.heard(self, track: Name, sample: Int) -> Int {
   if @order.withholds(@person, track, sample) { return 0 }
-  recorded(@snapshot, @name, track, sample)
+  recorded(@first, @name, track, sample)
 }
 
 // Whether these are the lowest and the highest of the samples from `start` up to `end`.
@@ -247,8 +304,9 @@ spec fn Source.has_excerpt(self, track: Name, excerpt: Excerpt) -> Bool {
 
 // Whether the track is published, and is at least this long.
 spec fn Source.has_track(self, track: Name, length: Int) -> Bool {
-  @snapshot.recordings.row(@name) is some(recording)
+  @first.recordings.row(@name) is some(recording)
     and recording.is_published
+    and recording.layout == @layout
     and recording.layout.tracks.has(track)
     and length <= recording.layout.length
 }
