@@ -138,6 +138,16 @@ fn stale_stretches(before: Order, after: Order, person: Str, span: Span) -> List
     }
   }
 
+  // Nothing is drawn again that's heard as it was, however the turns were cut.
+  claim every part in result, sample in part.start..part.end {
+    before.withholds(person, span.track, sample) != after.withholds(person, span.track, sample)
+  }
+
+  // Nor is anything, unless some sample is newly withheld.
+  claim result.is_empty() or any sample in span.start..span.end {
+    after.withholds(person, span.track, sample) and not before.withholds(person, span.track, sample)
+  }
+
   (was, now) = (Set.of(before.silences(person, span)), Set.of(after.silences(person, span)))
   if was.has_all(now) { return [] }
   changed = now.difference(was).keys() + was.difference(now).keys()
