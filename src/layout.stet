@@ -25,6 +25,39 @@ pub fn Span.overlap(self, other: Span) -> Span? {
   if start < end and @track == other.track { Span { track: @track, start, end } } else { none }
 }
 
+pub spec fn has_sample(parts: [Span], sample: Int) -> Bool {
+  any part in parts { part.start <= sample < part.end }
+}
+
+// Returns what's left of a span once these parts of it are taken out. They may overlap.
+pub fn Span.without(self, parts: [Span]) -> List<Span> {
+  proved require every part in parts { @start <= part.start and part.end <= @end }
+
+  claim every gap in result { @start <= gap.start and gap.end <= @end }
+  claim every sample in @start..@end { has_sample(result, sample) != has_sample(parts, sample) }
+
+  sorted = parts.sorted_by(part => part.start)
+  var gaps = List<Span>(), from = @start
+  for done, part in sorted {
+    invariant @start <= from <= @end
+    invariant every gap in gaps { @start <= gap.start and gap.end <= from }
+    invariant every i in 0..done { sorted[i].end <= from }
+    invariant every gap in gaps, i in done..sorted.size { gap.end <= sorted[i].start }
+    invariant every sample in @start..from {
+      has_sample(gaps, sample) != any i in 0..done { sorted[i].start <= sample < sorted[i].end }
+    }
+
+    if from < part.start {
+      gaps.push(Span { track: @track, start: from, end: part.start })
+    }
+
+    from = max(from, part.end)
+  }
+
+  if from < @end { gaps.push(Span { track: @track, start: from, end: @end }) }
+  gaps
+}
+
 // Every track has the same rate and length, so sample n is the same instant on all of them.
 pub data Layout { rate: Rate, length: Length, tracks: Tracks }
 

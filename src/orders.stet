@@ -1,6 +1,6 @@
 // A recording's sealing order: which passages are sealed, and who is cleared for each.
 import server/store
-import ./layout { Layout, Span }
+import ./layout { has_sample, Layout, Span }
 import ./names { Name }
 import ./rejection { Rejection }
 
@@ -96,10 +96,6 @@ fn Seal.add_parts(self, span: Span, edit parts: List<Span>) {
     if span.overlap(turn.original) is some(part) { parts.push(part) }
     if span.overlap(turn.interpretation) is some(part) { parts.push(part) }
   }
-}
-
-spec fn has_sample(parts: [Span], sample: Int) -> Bool {
-  any part in parts { part.start <= sample < part.end }
 }
 
 // ## Amendments

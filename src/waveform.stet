@@ -125,7 +125,7 @@ pub fn draw(caller: Caller, name: Name, view: View) -> (Int, List<Peak>) {
   }
 }
 
-// The parts of a span that a person may hear differently now. There are none unless more may be
+// The parts of a span that a person may hear differently now. There are none unless more is
 // withheld, since what was drawn is then still safe to send.
 fn stale_stretches(before: Order, after: Order, person: Str, span: Span) -> List<Span> {
   claim every sample in span.start..span.end {
@@ -148,12 +148,11 @@ fn stale_stretches(before: Order, after: Order, person: Str, span: Span) -> List
     after.withholds(person, span.track, sample) and not before.withholds(person, span.track, sample)
   }
 
-  (was, now) = (Set.of(before.silences(person, span)), Set.of(after.silences(person, span)))
-  if was.has_all(now) { return [] }
-  changed = now.difference(was).keys() + was.difference(now).keys()
-  prove every part in now { was.has(part) or changed.has(part) }
-  prove every part in was { now.has(part) or changed.has(part) }
-  changed
+  (was, now) = (before.silences(person, span), after.silences(person, span))
+  covered = span.without(span.without(now) + was)
+  if covered.is_empty() { return [] }
+  uncovered = span.without(span.without(was) + now)
+  covered + uncovered
 }
 
 // A recording as one person may hear it under one order. `first` is the state that the request
