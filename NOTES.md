@@ -42,7 +42,7 @@
 - Two turns are the same only if both of their stretches are. Turns that overlap or touch are never merged.
 - An order holds 2,000 turns, as counted after the request. A turn counts once for each seal that has it.
 - An amendment that changes nothing keeps the version, and is logged like any other.
-- The log is the only record of amendments, and is written just after each is saved. So a crash at that moment can leave one without its line, or without some of its turns, and a write that got `ERR down` but reached the disk has no line.
+- The log is the only record of amendments, and is written just after each is saved. So a crash at that moment can leave one without its line, or without some of its turns, and a write that got `ERR down` but reached the disk has no line. Lines are also lost while the log can't be written.
 - A line of the tokens file that repeats another's token is a bad line whatever its role, and so is one whose role is negative or over 2^30. To shut someone out, change their line and don't add a second one.
 - Only someone who is listed in the tokens file with the role 1 or 2 can be cleared. Anyone who is cleared can be revoked.
 - A request that was already being carried out when its token was withdrawn, or the tokens file broke, still completes.

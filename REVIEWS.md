@@ -1,4 +1,5 @@
 # Reviews
+Bugs 1 to 4 have since been fixed, and UNSEAL and CLEAR can name a version. The other gaps stay, as known limits.
 
 ## 2027-01-07, at 61f7346
 Two bugs, both seen on the built server. Neither loses data or sends sealed audio.
