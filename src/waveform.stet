@@ -98,12 +98,9 @@ pub fn draw(caller: Caller, name: Name, view: View) -> (Int, List<Peak>) {
     invariant if every saved_state.Database<State>.state returned later {
       later.has_audio_of(first, name)
     } {
-      every index in 0..peaks.size {
-        column = columns.at(index)
-        drawn = Source { first, name, layout, person: caller.name, order: recording.order }
-        is_stale(column, stale)
-          or drawn.has_peak(column.track, column.start, column.end, peaks[index])
-      }
+      Source { first, name, layout, person: caller.name, order: recording.order }.has_columns(
+        columns, stale, peaks,
+      )
     }
 
     source = Source {
@@ -115,13 +112,39 @@ pub fn draw(caller: Caller, name: Name, view: View) -> (Int, List<Peak>) {
     }
 
     source.redraw(columns, stale, edit peaks)
+    prove if every saved_state.Database<State>.state returned later {
+      later.has_audio_of(first, name)
+    } {
+      source.has_columns(columns, [], peaks)
+    }
 
     // A clerk may have sealed more while the disk was read. Only the columns that changed are drawn
     // again, so that this catches up with one who keeps on sealing.
     latest = database.state().published(name)
     stale = stale_stretches(recording.order.value, latest.order.value, caller.name, columns.span)
     if stale.is_empty() { return (recording.version, peaks) }
+    proof other_columns_stay_right(source, latest.order, columns, stale, peaks)
     recording = latest
+  }
+}
+
+// A new order leaves right each column that no stale stretch reaches into.
+proof fn other_columns_stay_right(
+  source: Source,
+  order: Frozen<Order>,
+  columns: Columns,
+  stale: [Span],
+  peaks: [Peak],
+) {
+  require peaks.size == columns.count()
+  require every sample in columns.span.start..columns.span.end {
+    source.order.withholds(source.person, columns.span.track, sample)
+        == order.withholds(source.person, columns.span.track, sample)
+      or any part in stale { part.start <= sample < part.end }
+  }
+
+  claim if source.has_columns(columns, [], peaks) {
+    Source { ..source, order }.has_columns(columns, stale, peaks)
   }
 }
 
@@ -291,6 +314,14 @@ pub spec fn Source.has_peak(self, track: Name, start: Int, end: Int, peak: Peak)
   (every sample in start..end { peak.low <= @heard(track, sample) <= peak.high })
     and (any sample in start..end { @heard(track, sample) == peak.low })
     and (any sample in start..end { @heard(track, sample) == peak.high })
+}
+
+// Whether each column is right, apart from those that a stale stretch reaches into.
+spec fn Source.has_columns(self, columns: Columns, stale: [Span], peaks: [Peak]) -> Bool {
+  peaks.size == columns.count() and every index in 0..peaks.size {
+    column = columns.at(index)
+    is_stale(column, stale) or @has_peak(column.track, column.start, column.end, peaks[index])
+  }
 }
 
 // What PEAKS means, in a track of this length.
