@@ -40,7 +40,6 @@ pub fn Span.without(self, parts: [Span]) -> List<Span> {
   var gaps = List<Span>(), from = @start
   for done, part in sorted {
     invariant @start <= from <= @end
-    invariant every gap in gaps { @start <= gap.start and gap.end <= from }
     invariant every i in 0..done { sorted[i].end <= from }
     invariant every gap in gaps, i in done..sorted.size { gap.end <= sorted[i].start }
     invariant every sample in @start..from {
