@@ -72,6 +72,20 @@ fn send(connection: Str, line: Str) -> Text {
   write_bytes(connection, "{line}\n", 10s).bytes().utf8_lossy().trim_end()
 }
 
+// Signs Rosa in on another connection.
+fn open_desk(connection: Str) {
+  expect send(connection, "AUTH {token_of("rosa")}") == "OK rosa clerk"
+}
+
+// Sends each request from a desk of its own, all at the same time. The test is run many times, with
+// the tasks in different orders.
+fn send_at_once(requests: [Str]) -> List<Text> {
+  for desk in 0..requests.size { open_desk("desk-{desk}") }
+  simulate(only: [], () => {
+    tasks.map_index(requests.size, desk => send("desk-{desk}", requests[desk]))
+  })
+}
+
 fn expect_hang_up(connection: Str, line: Str, error: Str) {
   reply = write_bytes(connection, "{line}\n", 10s)
   expect reply.bytes().utf8_lossy() == "{error}\n"
@@ -86,33 +100,40 @@ fn put(person: Str, place: Str, bytes: [u8]) -> Text {
   write_bytes(person, request, 10s).bytes().utf8_lossy().trim_end()
 }
 
+// Creates a draft and uploads all of it. Each track is its name and its samples.
+fn upload(name: Str, rate: Int, tracks: [(Str, [u8])]) {
+  length = tracks[0].1.size / 2
+  names = tracks.map(((track, _)) => track).join(" ")
+  expect send("rosa", "CREATE {name} {rate} {length} {names}") == "OK {length.ceil_div(rate)}"
+  for (track, samples) in tracks {
+    for index, piece in samples.chunks(2 * rate).list() {
+      expect put("rosa", "{name} {track} {index}", piece) == "OK {index}"
+    }
+  }
+}
+
+fn publish(name: Str) { expect send("rosa", "PUBLISH {name}") == "OK published" }
+
 // The tracks of the hearing "h". Each sample is a pair of letters, and there are four to a second.
 const quechua = ["AaBbCcDd", "EeFfGgHh", "IiJj"]
 const spanish = ["KkLlMmNn", "OoPpQqRr", "SsTt"]
 
 fn upload_hearing() {
-  expect send("rosa", "CREATE h 4 10 quechua spanish") == "OK 3"
-  for index in 0..3 {
-    expect put("rosa", "h quechua {index}", quechua[index]) == "OK {index}"
-    expect put("rosa", "h spanish {index}", spanish[index]) == "OK {index}"
-  }
+  upload("h", rate: 4, tracks: [
+    ("quechua", "AaBbCcDdEeFfGgHhIiJj"),
+    ("spanish", "KkLlMmNnOoPpQqRrSsTt"),
+  ])
 }
 
 fn publish_hearing() {
   upload_hearing()
-  expect send("rosa", "PUBLISH h") == "OK published"
+  publish("h")
 }
 
 // README.md's example, which leaves `witness` sealed at version 1.
 fn publish_demo() {
-  expect send("rosa", "CREATE demo 2 4 quechua spanish") == "OK 2"
-  for (track, pieces) in [("quechua", ["AaBb", "CcDd"]), ("spanish", ["EeFf", "GgHh"])] {
-    for index, piece in pieces {
-      expect put("rosa", "demo {track} {index}", piece) == "OK {index}"
-    }
-  }
-
-  expect send("rosa", "PUBLISH demo") == "OK published"
+  upload("demo", rate: 2, tracks: [("quechua", "AaBbCcDd"), ("spanish", "EeFfGgHh")])
+  publish("demo")
   expect send("rosa", "SEAL demo witness quechua 0 1 spanish 2 3") == "OK 1"
 }
 
@@ -201,7 +222,7 @@ test "a recording can't be published while any one track lacks its last piece" {
 
     expect send("rosa", "PUBLISH h") == "ERR incomplete"
     expect put("rosa", "h {short} 1", "Bb") == "OK 1"
-    expect send("rosa", "PUBLISH h") == "OK published"
+    publish("h")
   })
 }
 
@@ -228,7 +249,7 @@ test "a draft is hidden from interpreters, and published audio can't be replaced
     expect send("ana", "INFO h") == "ERR missing"
     for line in ["UPLOADED h", "PUBLISH h"] { expect send("ana", line) == "ERR denied" }
 
-    expect send("rosa", "PUBLISH h") == "OK published"
+    publish("h")
     expect send("ana", "INFO h") == "OK 0 published 4 10 3 quechua spanish"
     expect put("rosa", "h quechua 0", "XxXxXxXx") == "ERR published"
   })
@@ -300,7 +321,7 @@ test "a seal on a draft lasts through the rest of the upload, and through repeat
     upload_hearing()
     publish_hearing()  // This sends the CREATE and each PUT again.
     expect send("rosa", "CREATE h 4 10 quechua spanish") == "OK 3"
-    expect send("rosa", "PUBLISH h") == "OK published"
+    publish("h")
 
     expect send("rosa", "ORDER h") == "OK 2 1\np quechua 1 5 spanish 6 10 beto"
     expect listen("ana", "quechua") == "Aa...... ..FfGgHh IiJj"
@@ -311,14 +332,11 @@ test "a seal on a draft lasts through the rest of the upload, and through repeat
 test "seals that are made at once are all kept, and only one of them gets a contested name" {
   with_server(() => {
     expect send("rosa", "CREATE h 4 10 quechua spanish") == "OK 3"
-    for desk in 0..3 {
-      expect send("desk-{desk}", "AUTH {token_of("rosa")}") == "OK rosa clerk"
-    }
-
-    replies = simulate(only: [], () => tasks.map_index(3, desk => {
-      send("desk-{desk}", "SEAL h {["p", "p", "q"][desk]} quechua {desk} 5 spanish 5 6")
-    }))
-
+    replies = send_at_once([
+      "SEAL h p quechua 0 5 spanish 5 6",
+      "SEAL h p quechua 1 5 spanish 5 6",
+      "SEAL h q quechua 2 5 spanish 5 6",
+    ])
     expect replies.sorted() == ["ERR exists", "OK 1", "OK 2"]
     expect send("rosa", "ORDER h").starts_with("OK 2 2\n")
   })
@@ -331,33 +349,26 @@ fn with_turns(command: Str, turns: [Str]) -> Text {
   "{command} {turns.size}{turns.map(turn => "\n{turn}").join("")}"
 }
 
-const juicio = [
-  ("quechua", "AaBb CcDd EeFf GgHh"),
-  ("spanish", "IiJj KkLl MmNn OoPp"),
-  ("sala", "QqRr SsTt UuVv WwXx"),
-]
-
+const juicio_tracks = ["quechua", "spanish", "sala"]
 const juicio_as_recorded = ["AaBb CcDd EeFf GgHh", "IiJj KkLl MmNn OoPp", "QqRr SsTt UuVv WwXx"]
 const juicio_without_child = ["..Bb CcDd ..Ff GgHh", "Ii.. KkLl Mm.. ..Pp", "..Rr SsTt UuVv WwXx"]
 const extend_child = "EXTEND juicio child 2\nquechua 4 5 spanish 5 7\nsala 0 1 spanish 1 2"
 
 // Leaves `child` with three turns, and Ana cleared for it, at version 3.
 fn publish_juicio() {
-  expect send("rosa", "CREATE juicio 2 8 quechua spanish sala") == "OK 4"
-  for (track, pieces) in juicio {
-    for index, piece in pieces.words().list() {
-      expect put("rosa", "juicio {track} {index}", piece) == "OK {index}"
-    }
-  }
-
-  expect send("rosa", "PUBLISH juicio") == "OK published"
+  upload("juicio", rate: 2, tracks: [
+    ("quechua", "AaBbCcDdEeFfGgHh"),
+    ("spanish", "IiJjKkLlMmNnOoPp"),
+    ("sala", "QqRrSsTtUuVvWwXx"),
+  ])
+  publish("juicio")
   expect send("rosa", "SEAL juicio child quechua 0 1 spanish 1 2") == "OK 1"
   expect send("rosa", "CLEAR juicio child ana") == "OK 2"
   expect send("rosa", extend_child) == "OK 3"
 }
 
 fn expect_to_hear(person: Str, tracks: [Str]) {
-  for at, (track, _) in juicio {
+  for at, track in juicio_tracks {
     expect [0, 1, 2, 3].map(index => get(person, "juicio {track} {index}")).join(" ") == tracks[at]
   }
 }
@@ -450,9 +461,9 @@ const recut_turns = ["quechua 4 6 spanish 6 7", "quechua 0 1 spanish 1 2", "sala
 
 // Returns the reply to a REPAIR of each track.
 fn repair_juicio(person: Str, held: [Str]) -> List<Text> {
-  List.filled_by(juicio.size, at => {
+  List.filled_by(juicio_tracks.size, at => {
     pieces = held[at].words().list()
-    repair(person, "juicio {juicio[at].0}", List.filled_by(4, index => (index, pieces[index])))
+    repair(person, "juicio {juicio_tracks[at]}", List.filled_by(4, index => (index, pieces[index])))
   })
 }
 
@@ -527,12 +538,7 @@ test "of clerks who revise a seal at once, none drops a turn that they haven't s
   with_server(() => {
     expect send("rosa", "CREATE h 4 10 quechua spanish") == "OK 3"
     expect send("rosa", "SEAL h p quechua 0 1 spanish 0 1") == "OK 1"
-    for desk in 0..3 {
-      expect send("desk-{desk}", "AUTH {token_of("rosa")}") == "OK rosa clerk"
-    }
-
-    replies =
-      simulate(only: [], () => tasks.map_index(3, desk => send("desk-{desk}", requests[desk])))
+    replies = send_at_once(requests)
     (version, starts) = match replies.join(", ") {
       "OK 2, ERR stale, ERR stale" => (2, [0, 1])
       "OK 3, OK 2, ERR stale" => (3, [1, 2])
@@ -730,7 +736,7 @@ test "a recording that has no seals is delivered as it was uploaded, once it's p
     upload_hearing()
     for person in ["ana", "rosa"] { expect get(person, "h quechua 0") == "ERR missing" }
 
-    expect send("rosa", "PUBLISH h") == "OK published"
+    publish("h")
     expect listen("ana", "quechua") == "AaBbCcDd EeFfGgHh IiJj"
     expect listen("ana", "spanish") == "KkLlMmNn OoPpQqRr SsTt"
     expect send("ana", "GET h spanish 2") == "OK 0 4 {digest_of("SsTt")}\nSsTt"
@@ -745,7 +751,7 @@ test "a passage and its interpretation are silenced for everyone who isn't clear
     upload_hearing()
     expect send("rosa", "SEAL h p quechua 1 5 spanish 6 10") == "OK 1"
     expect send("rosa", "CLEAR h p beto") == "OK 2"
-    expect send("rosa", "PUBLISH h") == "OK published"
+    publish("h")
     for person in ["ana", "rosa"] {
       expect listen(person, "quechua") == "Aa...... ..FfGgHh IiJj"
       expect listen(person, "spanish") == "KkLlMmNn OoPp.... ...."
@@ -778,12 +784,8 @@ test "where seals overlap, being cleared for one doesn't uncover the other" {
 test "a recording with one track is sealed on that track, even if it was stored earlier" {
   with_server(() => {
     publish_demo()
-    expect send("rosa", "CREATE mono 2 4 sala") == "OK 2"
-    for index, piece in ["AaBb", "CcDd"] {
-      expect put("rosa", "mono sala {index}", piece) == "OK {index}"
-    }
-
-    expect send("rosa", "PUBLISH mono") == "OK published"
+    upload("mono", rate: 2, tracks: [("sala", "AaBbCcDd")])
+    publish("mono")
     restart_after_power_loss()
 
     expect send("rosa", "SEAL mono p sala 0 1 sala 2 3") == "OK 1"
@@ -804,14 +806,8 @@ test "a recording with one track is sealed on that track, even if it was stored 
 test "each recording has its own audio and order, even where the names in them are the same" {
   with_server(() => {
     publish_hearing()
-    expect send("rosa", "CREATE g 2 4 quechua spanish") == "OK 2"
-    for track in ["quechua", "spanish"] {
-      for index, piece in ["UuVv", "WwXx"] {
-        expect put("rosa", "g {track} {index}", piece) == "OK {index}"
-      }
-    }
-
-    expect send("rosa", "PUBLISH g") == "OK published"
+    upload("g", rate: 2, tracks: [("quechua", "UuVvWwXx"), ("spanish", "UuVvWwXx")])
+    publish("g")
     expect send("rosa", "SEAL h p quechua 0 1 spanish 4 5") == "OK 1"
     expect send("rosa", "SEAL g p quechua 1 2 spanish 3 4") == "OK 1"
     expect send("rosa", "CLEAR g p ana") == "OK 2"
@@ -852,9 +848,8 @@ test "a caller who fetches during a seal gets one order or the other, and then o
 test "requests that were queued before a seal are silenced if they're answered after it" {
   with_server(() => {
     speech = "Ab".repeat(48_000)
-    expect send("rosa", "CREATE h 48000 48000 quechua spanish") == "OK 1"
-    for track in ["quechua", "spanish"] { expect put("rosa", "h {track} 0", speech) == "OK 0" }
-    expect send("rosa", "PUBLISH h") == "OK published"
+    upload("h", rate: 48_000, tracks: [("quechua", speech), ("spanish", speech)])
+    publish("h")
 
     // Ana doesn't read yet, so the server is stuck partway through her first piece.
     early = write_bytes_until("ana", "GET h quechua 0\n".repeat(8), 0s, _ => true).bytes()
@@ -898,7 +893,7 @@ test "sealing samples that were already zero changes no piece" {
   with_server(() => {
     upload_hearing()
     expect put("rosa", "h quechua 0", "Aa\0\0\0\0Dd") == "OK 0"
-    expect send("rosa", "PUBLISH h") == "OK published"
+    publish("h")
     expect send("rosa", "SEAL h p quechua 1 3 spanish 4 5") == "OK 1"
     expect repair("ana", "h quechua", [(0, "Aa....Dd")]) == "OK 1 0"
   })
@@ -918,7 +913,7 @@ test "REPAIR finds a piece that was cut short, and rejects what doesn't exist" {
   with_server(() => {
     upload_hearing()
     expect repair("ana", "h quechua", [(0, "AaBbCcDd")]) == "ERR missing"
-    expect send("rosa", "PUBLISH h") == "OK published"
+    publish("h")
     expect repair("ana", "h quechua", [(0, "AaBbCcDd"), (1, "EeF")]) == "OK 0 1\n1"
     expect repair("ana", "h quechua", [(0, "AaBbCcDd"), (3, "")]) == "ERR range"
     expect repair("ana", "h aymara", []) == "ERR range"
@@ -933,25 +928,21 @@ fn peaks(person: Str, arguments: Str) -> Text {
   send(person, "PEAKS {arguments}").replace("\n", "; ")
 }
 
-const ondas = [
-  ("voz", [5, -3, 10, 0, 0, 0, -32_768, 32_767]),
-  ("sala", [1, 2, 3, -4, -5, -6, 256, -256]),
-]
+fn sample_bytes(samples: [Int]) -> List<u8> {
+  var bytes = List<u8>()
+  for sample in samples { bytes.put_le16(u16.wrap(sample)) }
+  bytes
+}
 
 fn upload_ondas() {
-  expect send("rosa", "CREATE ondas 3 8 voz sala") == "OK 3"
-  for (track, samples) in ondas {
-    for index, piece in samples.chunks(3).list() {
-      var bytes = List<u8>()
-      for sample in piece { bytes.put_le16(u16.wrap(sample)) }
-      expect put("rosa", "ondas {track} {index}", bytes) == "OK {index}"
-    }
-  }
+  voz = sample_bytes([5, -3, 10, 0, 0, 0, -32_768, 32_767])
+  sala = sample_bytes([1, 2, 3, -4, -5, -6, 256, -256])
+  upload("ondas", rate: 3, tracks: [("voz", voz), ("sala", sala)])
 }
 
 fn publish_ondas() {
   upload_ondas()
-  expect send("rosa", "PUBLISH ondas") == "OK published"
+  publish("ondas")
 }
 
 test "anyone gets a waveform, once the recording is published" {
@@ -962,7 +953,7 @@ test "anyone gets a waveform, once the recording is published" {
       expect peaks(person, "ondas {view}") == "ERR missing"
     }
 
-    expect send("rosa", "PUBLISH ondas") == "OK published"
+    publish("ondas")
     expect peaks(person, "ondas voz 0 3 3") == "OK 0 3; -3 10; 0 0; -32768 32767"
   })
 }
@@ -1089,12 +1080,7 @@ test "of clerks who uncover words at once under one version, only the first does
     publish_ondas()
     expect send("rosa", "SEAL ondas p voz 0 1 sala 0 1") == "OK 1"
     expect send("rosa", "SEAL ondas q voz 6 8 sala 6 8") == "OK 2"
-    for desk in 0..3 {
-      expect send("desk-{desk}", "AUTH {token_of("rosa")}") == "OK rosa clerk"
-    }
-
-    replies =
-      simulate(only: [], () => tasks.map_index(3, desk => send("desk-{desk}", requests[desk])))
+    replies = send_at_once(requests)
     expect replies.join(", ") is "OK 3, ERR stale, ERR stale" | "ERR stale, OK 3, ERR missing"
       | "ERR stale, ERR stale, OK 3"
   })
@@ -1112,7 +1098,7 @@ test "whatever the sealed words are, someone who isn't cleared gets the same rep
     expect put("rosa", "h spanish 2", "{words}{words}") == "OK 2"
     expect send("rosa", "SEAL h p quechua 1 2 spanish 8 10") == "OK 1"
     expect send("rosa", "CLEAR h p beto") == "OK 2"
-    expect send("rosa", "PUBLISH h") == "OK published"
+    publish("h")
 
     // Nothing that Beto was given may be kept for the next caller.
     expect get("beto", "h quechua 0") == "Aa{words}CcDd".replace("\0", ".")
@@ -1141,9 +1127,7 @@ test "whatever the sealed words are, someone who isn't cleared gets the same rep
 test "nothing is run without a valid token" {
   first_line = each("INFO h", "AUTH", "AUTH ", "AUTH rosa", "AUTH {token_of("nadie")}")
   with_server(() => {
-    reply = write_bytes("stranger", "{first_line}\nCREATE h 4 10 quechua\n", 10s)
-    expect reply.bytes() == "ERR token\n"
-    expect reply.is_closed()
+    expect_hang_up("stranger", "{first_line}\nCREATE h 4 10 quechua", "ERR token")
     expect send("rosa", "INFO h") == "ERR missing"
   })
 }
@@ -1159,8 +1143,7 @@ test "an interpreter can't make a clerk's requests" {
 test "only the role 2 makes a clerk, and only the role 1 an interpreter" {
   role = each(0, 1, 2, 3, 4, 1 << 30)
   with_server(() => {
-    write_file("tokens", tokens_file(roles + [("ciro", role)]))
-    wait(3s)
+    change_tokens(tokens_file(roles + [("ciro", role)]))
     if role is not 1 | 2 {
       return expect_hang_up("ciro", "AUTH {token_of("ciro")}", "ERR token")
     }
@@ -1217,16 +1200,14 @@ test "a line with a role other than 1 or 2 is as good as no line" {
 test "a clerk's name may be any word" {
   name = each("Ñusta", "r.quispe@poder-judicial", "sala:3/a", "x".repeat(128))
   with_server(() => {
-    write_file("tokens", "{name} 2 {token_of("new")}\n")
-    wait(3s)
+    change_tokens("{name} 2 {token_of("new")}\n")
     expect send("new", "AUTH {token_of("new")}") == "OK {name} clerk"
   })
 }
 
 test "a name that's listed in both roles is an interpreter" {
   with_server(() => {
-    write_file("tokens", tokens_file(roles) + "ana 2 another-0123456789abcdef\n")
-    wait(3s)
+    change_tokens(tokens_file(roles) + "ana 2 another-0123456789abcdef\n")
     expect send("ana", "CREATE h 4 10 quechua") == "ERR denied"
     expect send("second", "AUTH another-0123456789abcdef") == "OK ana interpreter"
   })
@@ -1235,8 +1216,7 @@ test "a name that's listed in both roles is an interpreter" {
 test "a token in another role doesn't get a clerk's powers from its owner's name" {
   role = each(0, 3)
   with_server(() => {
-    write_file("tokens", tokens_file(roles) + "rosa {role} another-0123456789abcdef\n")
-    wait(3s)
+    change_tokens(tokens_file(roles) + "rosa {role} another-0123456789abcdef\n")
     expect_hang_up("second", "AUTH another-0123456789abcdef\nCREATE h 4 11 quechua", "ERR token")
     expect send("rosa", "CREATE h 4 10 quechua") == "OK 3"
   })
@@ -1244,14 +1224,11 @@ test "a token in another role doesn't get a clerk's powers from its owner's name
 
 test "a change to the tokens file reaches connections that are already open" {
   with_server(() => {
-    write_file("tokens", tokens_file([("rosa", 1), ("beto", 2)]))
-    wait(3s)
+    change_tokens(tokens_file([("rosa", 1), ("beto", 2)]))
     expect send("rosa", "CREATE h 4 10 quechua") == "ERR denied"
     expect send("beto", "CREATE h 4 10 quechua") == "OK 3"
 
-    reply = write_bytes("ana", "INFO h\n", 10s)
-    expect reply.bytes() == "ERR token\n"
-    expect reply.is_closed()
+    expect_hang_up("ana", "INFO h", "ERR token")
   })
 }
 
@@ -1476,9 +1453,7 @@ test "a malformed line closes the connection, and the lines after it aren't run"
     "INFO {"h".repeat(5_000)}",
   )
   with_server(() => {
-    reply = write_bytes("rosa", "{line}\nCREATE h 4 10 quechua\n", 10s)
-    expect reply.bytes() == "ERR bad\n"
-    expect reply.is_closed()
+    expect_hang_up("rosa", "{line}\nCREATE h 4 10 quechua", "ERR bad")
     reconnect()
     expect send("rosa", "INFO h") == "ERR missing"
   })
@@ -1558,7 +1533,7 @@ test "whatever fails, a piece and its fingerprint change together, and a confirm
     reply = simulate(() => put("rosa", "h quechua 2", "XxYy"))
 
     reconnect()
-    expect send("rosa", "PUBLISH h") == "OK published"
+    publish("h")
     heard = get("ana", "h quechua 2")
     expect heard == "XxYy" or (heard == "IiJj" and reply != "OK 2")
     expect repair("ana", "h quechua", [(2, heard)]) == "OK 0 0"
@@ -1583,7 +1558,7 @@ test "an UNSEAL that failed can't come back after a crash and undo a later SEAL"
   with_server(() => {
     publish_hearing()
     expect send("rosa", "SEAL h p quechua 8 9 spanish 9 10") == "OK 1"
-    expect send("desk", "AUTH {token_of("rosa")}") == "OK rosa clerk"
+    open_desk("desk")
     reply = simulate(() => {
       _ = send("rosa", "UNSEAL h p")
       send("desk", "SEAL h p quechua 8 9 spanish 9 10")
@@ -1606,7 +1581,7 @@ test "a repeated amendment isn't answered until the first one is on the disk" {
     publish_hearing()
     expect send("rosa", "SEAL h p quechua 8 9 spanish 9 10") == "OK 1"
     expect send("rosa", "CLEAR h p ana") == "OK 2"
-    expect send("desk", "AUTH {token_of("rosa")}") == "OK rosa clerk"
+    open_desk("desk")
 
     set_disk_fault(:slow(3s))
     for connection in ["rosa", "desk"] {
