@@ -1,24 +1,23 @@
 // These tests run the real main on a simulated network, disk and clock.
-import codec
-import sha256
 import sim
 import tasks
-import time
 import server/scenarios {
-  Checkpoint, checkpoint, close, power_loss, read_file_bytes, reload_config, remove_file,
-  send_sigterm, set_disk_fault, start, wait, write_bytes, write_bytes_until, write_file,
+  checkpoint, close, read_file_bytes, reload_config, remove_file, send_sigterm, set_disk_fault,
+  start, wait, write_bytes, write_bytes_until, write_file,
+}
+import ./scenes/client {
+  amendments_since, digest_of, expect_hang_up, get, peaks, put, repair, send, with_turns,
+}
+import ./scenes/hearings {
+  extend_child, listen, publish, publish_demo, publish_hearing, publish_juicio, publish_ondas,
+  recut_turns, upload, upload_hearing, upload_ondas,
+}
+import ./scenes/people {
+  authenticate, change_tokens, open_desk, reconnect, restart_after_power_loss, roles, send_at_once,
+  sign_in, token_of, tokens_file,
 }
 
 with scenarios
-
-// Rosa is the clerk. Each person's connection is named after them.
-const roles = [("rosa", 2), ("ana", 1), ("beto", 1)]
-
-fn token_of(person: Str) -> Text { "{person}-0123456789abcdef" }
-
-fn tokens_file(listed: [(Str, Int)]) -> Text {
-  listed.map(((person, role)) => "{person} {role} {token_of(person)}\n").join("")
-}
 
 fn with_server(scenario: fn()) { with_server_on([], scenario) }
 
@@ -36,127 +35,9 @@ fn with_server_on(stored: [(Str, [u8])], scenario: fn()) {
   )
 }
 
-fn sign_in(person: Str) {
-  expect send(person, "AUTH {token_of(person)}").starts_with("OK {person} ")
-}
-
-// Signs in on a new connection, and returns the reply.
-fn authenticate(person: Str) -> Text {
-  close(person)
-  send(person, "AUTH {token_of(person)}")
-}
-
-// Replaces or removes the tokens file, and waits for as long as that may take to have an effect.
-fn change_tokens(contents: Text?) {
-  if contents is some(text) { write_file("tokens", text) } else { remove_file("tokens") }
-  wait(2s)
-}
-
-// Gives everyone a new connection.
-fn reconnect() {
-  for (person, _) in roles {
-    close(person)
-    sign_in(person)
-  }
-}
-
-fn restart_after_power_loss() {
-  power_loss()
-  start([])
-  reconnect()
-}
-
-// Sends a line on the named connection, which stays open. Returns the reply, which is empty if
-// there wasn't one.
-fn send(connection: Str, line: Str) -> Text {
-  write_bytes(connection, "{line}\n", 10s).bytes().utf8_lossy().trim_end()
-}
-
-// Signs Rosa in on another connection.
-fn open_desk(connection: Str) {
-  expect send(connection, "AUTH {token_of("rosa")}") == "OK rosa clerk"
-}
-
-// Sends each request from a desk of its own, all at the same time. The test is run many times, with
-// the tasks in different orders.
-fn send_at_once(requests: [Str]) -> List<Text> {
-  for desk in 0..requests.size { open_desk("desk-{desk}") }
-  simulate(only: [], () => {
-    tasks.map_index(requests.size, desk => send("desk-{desk}", requests[desk]))
-  })
-}
-
-fn expect_hang_up(connection: Str, line: Str, error: Str) {
-  reply = write_bytes(connection, "{line}\n", 10s)
-  expect reply.bytes().utf8_lossy() == "{error}\n"
-  expect reply.is_closed()
-}
-
-fn digest_of(bytes: [u8]) -> Text { codec.hex(sha256.sha256(bytes)) }
-
-// `place` is the recording, the track and the piece's index.
-fn put(person: Str, place: Str, bytes: [u8]) -> Text {
-  request = concat(["PUT {place} {bytes.size} {digest_of(bytes)}\n", bytes])
-  write_bytes(person, request, 10s).bytes().utf8_lossy().trim_end()
-}
-
-// Creates a draft and uploads all of it. Each track is its name and its samples.
-fn upload(name: Str, rate: Int, tracks: [(Str, [u8])]) {
-  length = tracks[0].1.size / 2
-  names = tracks.map(((track, _)) => track).join(" ")
-  expect send("rosa", "CREATE {name} {rate} {length} {names}") == "OK {length.ceil_div(rate)}"
-  for (track, samples) in tracks {
-    for index, piece in samples.chunks(2 * rate).list() {
-      expect put("rosa", "{name} {track} {index}", piece) == "OK {index}"
-    }
-  }
-}
-
-fn publish(name: Str) { expect send("rosa", "PUBLISH {name}") == "OK published" }
-
 // The tracks of the hearing "h". Each sample is a pair of letters, and there are four to a second.
 const quechua = ["AaBbCcDd", "EeFfGgHh", "IiJj"]
 const spanish = ["KkLlMmNn", "OoPpQqRr", "SsTt"]
-
-fn upload_hearing() {
-  upload("h", rate: 4, tracks: [
-    ("quechua", "AaBbCcDdEeFfGgHhIiJj"),
-    ("spanish", "KkLlMmNnOoPpQqRrSsTt"),
-  ])
-}
-
-fn publish_hearing() {
-  upload_hearing()
-  publish("h")
-}
-
-// README.md's example, which leaves `witness` sealed at version 1.
-fn publish_demo() {
-  upload("demo", rate: 2, tracks: [("quechua", "AaBbCcDd"), ("spanish", "EeFfGgHh")])
-  publish("demo")
-  expect send("rosa", "SEAL demo witness quechua 0 1 spanish 2 3") == "OK 1"
-}
-
-// Fetches a piece and checks its size and digest. Returns its bytes with a dot for each zero, or
-// else the error.
-fn get(person: Str, place: Str) -> Text {
-  reply = write_bytes(person, "GET {place}\n", 10s).bytes()
-  (header, rest) = reply.cut('\n')
-  ["OK", _, size, digest] = header.utf8_lossy().words().list() else return header.utf8_lossy()
-  bytes = rest else []
-  expect size == "{bytes.size}" and digest == digest_of(bytes)
-  bytes.utf8_lossy().replace("\0", ".")
-}
-
-fn listen(person: Str, track: Str) -> Text {
-  [0, 1, 2].map(index => get(person, "h {track} {index}")).join(" ")
-}
-
-// Each held piece is its index and its bytes, written as `get` returns them.
-fn repair(person: Str, place: Str, held: [(Int, Str)]) -> Text {
-  lines = held.map(((index, bytes)) => "\n{index} {digest_of(bytes.replace(".", "\0"))}")
-  send(person, "REPAIR {place} {held.size}{lines.join("")}")
-}
 
 // ## Recordings
 
@@ -344,28 +225,9 @@ test "seals that are made at once are all kept, and only one of them gets a cont
 
 // ## Seals of many turns
 
-// Returns a command with its count of turns, and then a line for each.
-fn with_turns(command: Str, turns: [Str]) -> Text {
-  "{command} {turns.size}{turns.map(turn => "\n{turn}").join("")}"
-}
-
 const juicio_tracks = ["quechua", "spanish", "sala"]
 const juicio_as_recorded = ["AaBb CcDd EeFf GgHh", "IiJj KkLl MmNn OoPp", "QqRr SsTt UuVv WwXx"]
 const juicio_without_child = ["..Bb CcDd ..Ff GgHh", "Ii.. KkLl Mm.. ..Pp", "..Rr SsTt UuVv WwXx"]
-const extend_child = "EXTEND juicio child 2\nquechua 4 5 spanish 5 7\nsala 0 1 spanish 1 2"
-
-// Leaves `child` with three turns, and Ana cleared for it, at version 3.
-fn publish_juicio() {
-  upload("juicio", rate: 2, tracks: [
-    ("quechua", "AaBbCcDdEeFfGgHh"),
-    ("spanish", "IiJjKkLlMmNnOoPp"),
-    ("sala", "QqRrSsTtUuVvWwXx"),
-  ])
-  publish("juicio")
-  expect send("rosa", "SEAL juicio child quechua 0 1 spanish 1 2") == "OK 1"
-  expect send("rosa", "CLEAR juicio child ana") == "OK 2"
-  expect send("rosa", extend_child) == "OK 3"
-}
 
 fn expect_to_hear(person: Str, tracks: [Str]) {
   for at, track in juicio_tracks {
@@ -456,8 +318,6 @@ test "a refused EXTEND or RECUT gets the first error that applies, changes nothi
     expect since.log_lines().is_empty()
   })
 }
-
-const recut_turns = ["quechua 4 6 spanish 6 7", "quechua 0 1 spanish 1 2", "sala 0 1 spanish 1 2"]
 
 // Returns the reply to a REPAIR of each track.
 fn repair_juicio(person: Str, held: [Str]) -> List<Text> {
@@ -615,16 +475,6 @@ test "a seal that an earlier build stored can be extended" {
 }
 
 // ## The log
-
-// Returns the lines that were logged, without the time that each has to begin with.
-fn amendments_since(since: Checkpoint) -> List<Text> {
-  since.log_lines().map(line => {
-    (stamp, rest) = line.cut(' ')
-    expect stamp.ends_with("Z")
-    expect time.parse(stamp) is some(at) and since.at <= at.ms() <= checkpoint().at
-    Text(rest else "")
-  })
-}
 
 test "each accepted amendment is logged with its time, clerk, arguments and version" {
   with_server(() => {
@@ -922,28 +772,6 @@ test "REPAIR finds a piece that was cut short, and rejects what doesn't exist" {
 }
 
 // ## Waveforms
-
-// Returns the reply with a semicolon between its lines.
-fn peaks(person: Str, arguments: Str) -> Text {
-  send(person, "PEAKS {arguments}").replace("\n", "; ")
-}
-
-fn sample_bytes(samples: [Int]) -> List<u8> {
-  var bytes = List<u8>()
-  for sample in samples { bytes.put_le16(u16.wrap(sample)) }
-  bytes
-}
-
-fn upload_ondas() {
-  voz = sample_bytes([5, -3, 10, 0, 0, 0, -32_768, 32_767])
-  sala = sample_bytes([1, 2, 3, -4, -5, -6, 256, -256])
-  upload("ondas", rate: 3, tracks: [("voz", voz), ("sala", sala)])
-}
-
-fn publish_ondas() {
-  upload_ondas()
-  publish("ondas")
-}
 
 test "anyone gets a waveform, once the recording is published" {
   person = each("rosa", "ana")
