@@ -2,15 +2,13 @@
 import sim
 import tasks
 import server/scenarios {
-  checkpoint, close, read_file_bytes, reload_config, remove_file, send_sigterm, set_disk_fault,
-  start, wait, write_bytes, write_bytes_until, write_file,
+  checkpoint, read_file_bytes, reload_config, remove_file, send_sigterm, set_disk_fault, start,
+  wait, write_bytes, write_bytes_until, write_file,
 }
-import ./scenes/client {
-  amendments_since, digest_of, expect_hang_up, get, peaks, put, repair, send, with_turns,
-}
+import ./scenes/client { digest_of, expect_hang_up, get, peaks, put, repair, send, with_turns }
 import ./scenes/hearings {
-  extend_child, listen, publish, publish_demo, publish_hearing, publish_juicio, publish_ondas,
-  recut_turns, upload, upload_hearing, upload_ondas,
+  listen, publish, publish_demo, publish_hearing, publish_juicio, publish_ondas, recut_turns,
+  upload, upload_hearing, upload_ondas,
 }
 import ./scenes/people {
   authenticate, change_tokens, open_desk, reconnect, restart_after_power_loss, roles, send_at_once,
@@ -19,10 +17,10 @@ import ./scenes/people {
 
 with scenarios
 
-fn with_server(scenario: fn()) { with_server_on([], scenario) }
+pub fn with_server(scenario: fn()) { with_server_on([], scenario) }
 
 // Starts the server on a disk that already has these files.
-fn with_server_on(stored: [(Str, [u8])], scenario: fn()) {
+pub fn with_server_on(stored: [(Str, [u8])], scenario: fn()) {
   tokens = tokens_file(roles)
   scenarios.run(
     main,
@@ -39,176 +37,7 @@ fn with_server_on(stored: [(Str, [u8])], scenario: fn()) {
 const quechua = ["AaBbCcDd", "EeFfGgHh", "IiJj"]
 const spanish = ["KkLlMmNn", "OoPpQqRr", "SsTt"]
 
-// ## Recordings
-
-test "a recording is cut into pieces of one second, and survives a power failure" {
-  with_server(() => {
-    expect send("rosa", "CREATE audiencia-ñ 4 10 quechua spanish") == "OK 3"
-    expect send("rosa", "CREATE even 4 8 quechua spanish") == "OK 2"
-    restart_after_power_loss()
-    expect send("rosa", "INFO audiencia-ñ") == "OK 0 draft 4 10 3 quechua spanish"
-    expect send("rosa", "INFO other") == "ERR missing"
-  })
-}
-
-test "CREATE can be repeated, but can't replace a recording" {
-  with_server(() => {
-    for _ in 0..2 {
-      expect send("rosa", "CREATE h 4 10 quechua spanish") == "OK 3"
-    }
-
-    expect send("rosa", "CREATE h 4 11 quechua spanish") == "ERR exists"
-  })
-}
-
-test "recordings are listed by name, 100 at a time, and drafts only to clerks" {
-  with_server(() => {
-    publish_hearing()
-    for name in 100..200 { expect send("rosa", "CREATE {name} 4 10 quechua") == "OK 3" }
-    page = send("rosa", "LIST")
-    expect page.starts_with("OK 100\n100\n101\n") and page.ends_with("\n199")
-    expect send("rosa", "LIST 198") == "OK 2\n199\nh"
-    expect send("ana", "LIST") == "OK 1\nh"
-    expect send("ana", "LIST h") == "OK 0"
-  })
-}
-
-// ## Uploading
-
-test "an upload resumes after a power failure, and can't be published until it's whole" {
-  with_server(() => {
-    expect send("rosa", "CREATE h 4 6 quechua spanish") == "OK 2"
-    expect put("rosa", "h quechua 0", "AaBbCcDd") == "OK 0"
-    expect put("rosa", "h quechua 1", "EeFf") == "OK 1"
-    expect put("rosa", "h spanish 0", "KkLlMmNn") == "OK 0"
-    restart_after_power_loss()
-
-    expect send("rosa", "UPLOADED h") == "OK 2 1"
-    expect send("rosa", "PUBLISH h") == "ERR incomplete"
-    expect put("rosa", "h spanish 0", "KkLlMmNn") == "OK 0"
-    expect send("rosa", "UPLOADED h") == "OK 2 1"
-    expect put("rosa", "h spanish 1", "OoPp") == "OK 1"
-    for _ in 0..2 { expect send("rosa", "PUBLISH h") == "OK published" }
-  })
-}
-
-test "a recording can't be published while any one track lacks its last piece" {
-  short = each("quechua", "spanish", "aymara")
-  with_server(() => {
-    expect send("rosa", "CREATE h 1 2 quechua spanish aymara") == "OK 2"
-    for track in ["quechua", "spanish", "aymara"] {
-      expect put("rosa", "h {track} 0", "Aa") == "OK 0"
-      if track != short { expect put("rosa", "h {track} 1", "Bb") == "OK 1" }
-    }
-
-    expect send("rosa", "PUBLISH h") == "ERR incomplete"
-    expect put("rosa", "h {short} 1", "Bb") == "OK 1"
-    publish("h")
-  })
-}
-
-test "a piece that doesn't fit its place or its digest is rejected" {
-  with_server(() => {
-    expect send("rosa", "CREATE h 4 6 quechua spanish") == "OK 2"
-    expect put("rosa", "other quechua 0", "AaBbCcDd") == "ERR missing"
-    expect put("rosa", "h aymara 0", "AaBbCcDd") == "ERR range"
-    expect put("rosa", "h quechua 2", "AaBbCcDd") == "ERR range"
-    expect put("rosa", "h quechua 1", "EeFf") == "ERR incomplete"
-    expect put("rosa", "h quechua 0", "AaBbCcD") == "ERR size"
-    expect put("rosa", "h quechua 0", "") == "ERR size"
-    expect put("ana", "h quechua 0", "AaBbCcDd") == "ERR denied"
-
-    damaged = "PUT h quechua 0 8 {digest_of("AaBbCcDd")}\nAaBbCcDx"
-    expect write_bytes("rosa", damaged, 10s).bytes() == "ERR checksum\n"
-    expect send("rosa", "UPLOADED h") == "OK 0 0"
-  })
-}
-
-test "a draft is hidden from interpreters, and published audio can't be replaced" {
-  with_server(() => {
-    upload_hearing()
-    expect send("ana", "INFO h") == "ERR missing"
-    for line in ["UPLOADED h", "PUBLISH h"] { expect send("ana", line) == "ERR denied" }
-
-    publish("h")
-    expect send("ana", "INFO h") == "OK 0 published 4 10 3 quechua spanish"
-    expect put("rosa", "h quechua 0", "XxXxXxXx") == "ERR published"
-  })
-}
-
 // ## Sealing orders
-
-test "a clerk seals, clears, revokes and unseals, and each change is a new version" {
-  with_server(() => {
-    publish_hearing()
-    expect send("rosa", "ORDER h") == "OK 0 0"
-    expect send("rosa", "SEAL h witness quechua 1 3 spanish 3 6") == "OK 1"
-    expect send("rosa", "SEAL h address spanish 6 8 quechua 6 10") == "OK 2"
-    expect send("rosa", "CLEAR h witness beto") == "OK 3"
-    expect send("rosa", "CLEAR h witness ana") == "OK 4"
-    restart_after_power_loss()
-    expect send("rosa", "ORDER h")
-      == "OK 4 2\naddress spanish 6 8 quechua 6 10\nwitness quechua 1 3 spanish 3 6 ana beto"
-
-    expect send("rosa", "REVOKE h witness ana") == "OK 5"
-    expect send("rosa", "UNSEAL h address") == "OK 6"
-    expect send("rosa", "ORDER h") == "OK 6 1\nwitness quechua 1 3 spanish 3 6 beto"
-  })
-}
-
-test "an amendment that's repeated or rejected leaves the order as it was" {
-  with_server(() => {
-    publish_hearing()
-    expect send("rosa", "SEAL h p quechua 1 3 spanish 3 6") == "OK 1"
-    expect send("rosa", "CLEAR h p ana") == "OK 2"
-    for (line, reply) in [
-      ("SEAL h p quechua 1 3 spanish 3 6", "OK 2"),
-      ("CLEAR h p ana", "OK 2"),
-      ("SEAL h p quechua 1 2 spanish 3 6", "ERR exists"),
-      ("SEAL other q quechua 1 3 spanish 3 6", "ERR missing"),
-      ("SEAL h q quechua 1 11 spanish 3 6", "ERR range"),
-      ("SEAL h q quechua 1 3 spanish 3 11", "ERR range"),
-      ("SEAL h q quechua 1 3 aymara 3 6", "ERR range"),
-      ("SEAL h q quechua 1 3 quechua 3 6", "ERR link"),
-      ("SEAL h q quechua 1 3 spanish 0 6", "ERR link"),
-      ("UNSEAL h q", "ERR missing"),
-      ("CLEAR h q ana", "ERR missing"),
-      ("CLEAR h p anna", "ERR person"),
-      ("REVOKE h q ana", "ERR missing"),
-      ("REVOKE h p anna", "ERR person"),
-    ] {
-      expect send("rosa", line) == reply
-    }
-
-    for line in [
-      "SEAL h q quechua 1 3 spanish 3 6",
-      "UNSEAL h p",
-      "CLEAR h p beto",
-      "REVOKE h p ana",
-      "ORDER h",
-    ] {
-      expect send("beto", line) == "ERR denied"
-    }
-
-    expect send("rosa", "ORDER h") == "OK 2 1\np quechua 1 3 spanish 3 6 ana"
-  })
-}
-
-test "a seal on a draft lasts through the rest of the upload, and through repeated requests" {
-  with_server(() => {
-    expect send("rosa", "CREATE h 4 10 quechua spanish") == "OK 3"
-    expect send("rosa", "SEAL h p quechua 1 5 spanish 6 10") == "OK 1"
-    expect send("rosa", "CLEAR h p beto") == "OK 2"
-    upload_hearing()
-    publish_hearing()  // This sends the CREATE and each PUT again.
-    expect send("rosa", "CREATE h 4 10 quechua spanish") == "OK 3"
-    publish("h")
-
-    expect send("rosa", "ORDER h") == "OK 2 1\np quechua 1 5 spanish 6 10 beto"
-    expect listen("ana", "quechua") == "Aa...... ..FfGgHh IiJj"
-    expect listen("ana", "spanish") == "KkLlMmNn OoPp.... ...."
-  })
-}
 
 test "seals that are made at once are all kept, and only one of them gets a contested name" {
   with_server(() => {
@@ -224,170 +53,6 @@ test "seals that are made at once are all kept, and only one of them gets a cont
 }
 
 // ## Seals of many turns
-
-const juicio_tracks = ["quechua", "spanish", "sala"]
-const juicio_as_recorded = ["AaBb CcDd EeFf GgHh", "IiJj KkLl MmNn OoPp", "QqRr SsTt UuVv WwXx"]
-const juicio_without_child = ["..Bb CcDd ..Ff GgHh", "Ii.. KkLl Mm.. ..Pp", "..Rr SsTt UuVv WwXx"]
-
-fn expect_to_hear(person: Str, tracks: [Str]) {
-  for at, track in juicio_tracks {
-    expect [0, 1, 2, 3].map(index => get(person, "juicio {track} {index}")).join(" ") == tracks[at]
-  }
-}
-
-test "a seal withholds every turn, and CLEAR, REVOKE and UNSEAL act on them all" {
-  with_server(() => {
-    publish_juicio()
-    expect_to_hear("ana", juicio_as_recorded)
-    expect_to_hear("rosa", juicio_without_child)
-
-    expect send("rosa", "CLEAR juicio child rosa") == "OK 4"
-    expect_to_hear("rosa", juicio_as_recorded)
-    expect send("rosa", "REVOKE juicio child ana") == "OK 5"
-    expect_to_hear("ana", juicio_without_child)
-    expect send("rosa", "UNSEAL juicio child") == "OK 6"
-    expect_to_hear("ana", juicio_as_recorded)
-  })
-}
-
-test "an EXTEND or a SEAL of turns that the seal already has changes nothing" {
-  with_server(() => {
-    publish_juicio()
-    expect send("rosa", extend_child) == "OK 3"
-    expect send("rosa", "SEAL juicio child quechua 0 1 spanish 1 2") == "OK 3"
-    expect send("rosa", "SEAL juicio child quechua 4 5 spanish 5 7") == "OK 3"
-    expect send("rosa", "SEAL juicio child quechua 2 3 spanish 3 4") == "ERR exists"
-    expect send("rosa", "ORDER juicio") == """
-      OK 3 3
-      child quechua 0 1 spanish 1 2 ana
-      child sala 0 1 spanish 1 2 ana
-      child quechua 4 5 spanish 5 7 ana
-      """
-  })
-}
-
-test "ORDER sorts by passage, then by the spoken start as a number, and then by bytes" {
-  with_server(() => {
-    expect send("rosa", "CREATE h 4 200 a b") == "OK 50"
-    expect send("rosa", "SEAL h p! a 0 1 b 0 1") == "OK 1"
-    expect send("rosa", "SEAL h p a 10 11 b 10 11") == "OK 2"
-    turns = ["b 9 10 a 9 10", "a 9 20 b 9 10", "a 9 100 b 9 10", "a 009 20 b 9 10"]
-    expect send("rosa", with_turns("EXTEND h p", turns)) == "OK 3"
-    expect send("rosa", "ORDER h") == """
-      OK 3 5
-      p a 9 100 b 9 10
-      p a 9 20 b 9 10
-      p b 9 10 a 9 10
-      p a 10 11 b 10 11
-      p! a 0 1 b 0 1
-      """
-  })
-}
-
-test "a refused EXTEND or RECUT gets the first error that applies, changes nothing and isn't logged" {
-  (good, backward, too_long) =
-    ("quechua 2 3 spanish 3 4", "quechua 6 7 spanish 5 6", "quechua 6 7 spanish 7 9")
-  with_server(() => {
-    publish_juicio()
-    since = checkpoint()
-    for (person, request, reply) in [
-      ("rosa", with_turns("EXTEND juicio child", [good, backward]), "ERR link"),
-      ("rosa", with_turns("EXTEND juicio child", [good, too_long]), "ERR range"),
-      ("rosa", with_turns("EXTEND juicio child", [backward, too_long]), "ERR link"),
-      ("rosa", with_turns("EXTEND juicio child", [too_long, backward]), "ERR range"),
-      ("rosa", with_turns("EXTEND juicio nobody", [good]), "ERR missing"),
-      ("rosa", with_turns("EXTEND juicio nobody", [backward]), "ERR missing"),
-      ("rosa", with_turns("EXTEND other child", [good]), "ERR missing"),
-      ("ana", with_turns("EXTEND juicio child", [good]), "ERR denied"),
-      ("ana", with_turns("EXTEND other child", [backward]), "ERR denied"),
-      ("rosa", with_turns("RECUT juicio child 3", [good, backward, too_long]), "ERR link"),
-      ("rosa", with_turns("RECUT juicio child 3", [good, too_long, backward]), "ERR range"),
-      ("rosa", with_turns("RECUT juicio child 2", [backward]), "ERR stale"),
-      ("rosa", with_turns("RECUT juicio child 4", [good]), "ERR stale"),
-      ("rosa", with_turns("RECUT juicio nobody 2", [backward]), "ERR missing"),
-      ("rosa", with_turns("RECUT other child 2", [good]), "ERR missing"),
-      ("ana", with_turns("RECUT juicio child 3", [good]), "ERR denied"),
-      ("ana", with_turns("RECUT other child 2", [backward]), "ERR denied"),
-    ] {
-      expect send(person, request) == reply
-      expect send(person, "INFO juicio") == "OK 3 published 2 8 4 quechua spanish sala"
-    }
-
-    expect_to_hear("rosa", juicio_without_child)
-    expect_hang_up("rosa", "RECUT juicio child 3 0", "ERR bad")
-    expect since.log_lines().is_empty()
-  })
-}
-
-// Returns the reply to a REPAIR of each track.
-fn repair_juicio(person: Str, held: [Str]) -> List<Text> {
-  List.filled_by(juicio_tracks.size, at => {
-    pieces = held[at].words().list()
-    repair(person, "juicio {juicio_tracks[at]}", List.filled_by(4, index => (index, pieces[index])))
-  })
-}
-
-test "a RECUT has to name the current version, unless it changes nothing" {
-  with_server(() => {
-    publish_juicio()
-    expect send("rosa", with_turns("RECUT juicio child 2", recut_turns)) == "ERR stale"
-    for version in [3, 3, 4, 0, 99] {
-      since = checkpoint()
-      expect send("rosa", with_turns("RECUT juicio child {version}", recut_turns)) == "OK 4"
-      expect amendments_since(since) == [
-        "amendment by rosa to version 4: RECUT juicio child {version} 3",
-        "turn 1 of 3: quechua 4 6 spanish 6 7",
-        "turn 2 of 3: quechua 0 1 spanish 1 2",
-        "turn 3 of 3: sala 0 1 spanish 1 2",
-      ]
-    }
-
-    shuffled = [2, 0, 1, 0].map(at => recut_turns[at])
-    for version in [3, 4] {
-      expect send("rosa", with_turns("RECUT juicio child {version}", shuffled)) == "OK 4"
-    }
-
-    expect repair_juicio("rosa", juicio_without_child) == ["OK 4 1\n2", "OK 4 1\n2", "OK 4 0"]
-    expect get("rosa", "juicio quechua 2") == "...." and get("rosa", "juicio spanish 2") == "MmNn"
-    expect repair_juicio("ana", juicio_as_recorded) == ["OK 4 0", "OK 4 0", "OK 4 0"]
-  })
-}
-
-test "a RECUT drops just the turns that it leaves out, and no other seal's" {
-  sala = "sala 0 1 spanish 1 2"
-  with_server(() => {
-    publish_juicio()
-    expect send("rosa", with_turns("RECUT juicio child 3", recut_turns)) == "OK 4"
-    expect send("rosa", "SEAL juicio address quechua 5 6 spanish 7 8") == "OK 5"
-    expect get("ana", "juicio quechua 2") == "Ee.."
-    expect send("rosa", with_turns("RECUT juicio child 4", [sala])) == "ERR stale"
-    expect send("rosa", "REVOKE juicio child ana") == "OK 6"
-    restart_after_power_loss()
-    expect_to_hear("ana", ["..Bb CcDd .... GgHh", "Ii.. KkLl MmNn ....", "..Rr SsTt UuVv WwXx"])
-
-    expect send("rosa", with_turns("RECUT juicio child 6", [sala, sala])) == "OK 7"
-    expect send("rosa", "ORDER juicio") == "OK 7 2\naddress quechua 5 6 spanish 7 8\nchild {sala}"
-    expect_to_hear("ana", ["AaBb CcDd Ee.. GgHh", "Ii.. KkLl MmNn Oo..", "..Rr SsTt UuVv WwXx"])
-  })
-}
-
-test "one seal can hold all 2,000 of an order's turns" {
-  turns = List.filled_by(2_001, i => "a {i} {i + 1} b {i} {i + 1}")
-  listed = turns.map(turn => turn[..])
-  with_server(() => {
-    expect send("rosa", "CREATE big 1 3000 a b") == "OK 3000"
-    expect send("rosa", "SEAL big s a 0 1 b 0 1") == "OK 1"
-    since = checkpoint()
-    expect send("rosa", with_turns("EXTEND big s", listed[..2_000])) == "OK 2"
-    expect amendments_since(since)[1..]
-      == List.filled_by(2_000, i => "turn {i + 1} of 2000: {turns[i]}")
-
-    expect send("rosa", with_turns("EXTEND big s", listed[2_000..])) == "ERR full"
-    expect send("rosa", "SEAL big t {turns[2_000]}") == "ERR full"
-    expect send("rosa", with_turns("RECUT big s 2", listed[1..])) == "OK 3"
-    expect send("rosa", "ORDER big") == "OK 3 2000{turns[1..].map(turn => "\ns {turn}").join("")}"
-  })
-}
 
 test "of clerks who revise a seal at once, none drops a turn that they haven't seen" {
   requests = [
@@ -428,18 +93,6 @@ test "what's withheld before and after a RECUT isn't sent during it" {
   })
 }
 
-test "an EXTEND or a RECUT whose last turn never arrives changes nothing" {
-  command = each("EXTEND juicio child", "RECUT juicio child 3")
-  with_server(() => {
-    publish_juicio()
-    unfinished = "{command} 2\nquechua 2 3 spanish 3 4\nquechua 6 7 spanish 7 8"
-    expect write_bytes("rosa", unfinished, 1s).bytes().is_empty()
-    expect_to_hear("beto", juicio_without_child)
-    reconnect()
-    expect_to_hear("beto", juicio_without_child)
-  })
-}
-
 // ## Stored seals
 
 // The last build whose seals had just one turn wrote this journal, so don't make it again. It has
@@ -470,111 +123,6 @@ test "a seal that an earlier build stored can be extended" {
       expect get("ana", "demo quechua 1") == "CcDd" and get("rosa", "demo quechua 1") == "..Dd"
       expect get("ana", "mono sala 0") == "...."
       restart_after_power_loss()
-    }
-  })
-}
-
-// ## The log
-
-test "each accepted amendment is logged with its time, clerk, arguments and version" {
-  with_server(() => {
-    publish_demo()
-    expect send("rosa", "CLEAR demo witness ana") == "OK 2"
-    for (line, version) in [
-      ("CLEAR demo witness rosa", 3),
-      ("REVOKE demo witness rosa", 4),
-      ("CLEAR demo witness ana", 4),
-      ("SEAL demo address spanish 0 2 quechua 1 4", 5),
-      ("UNSEAL demo address", 6),
-      ("CLEAR demo witness ana 99", 6),
-      ("UNSEAL demo witness 6", 7),
-    ] {
-      since = checkpoint()
-      expect send("rosa", line) == "OK {version}"
-      expect amendments_since(since) == ["amendment by rosa to version {version}: {line}"]
-    }
-  })
-}
-
-test "an EXTEND is logged with every turn that was sent, even those that it skipped" {
-  turns = ["quechua 2 3 spanish 3 4", "quechua 0 1 spanish 2 3", "quechua 2 3 spanish 3 4"]
-  with_server(() => {
-    publish_demo()
-    for _ in 0..2 {
-      since = checkpoint()
-      expect send("rosa", with_turns("EXTEND demo witness", turns)) == "OK 2"
-      expect amendments_since(since) == [
-        "amendment by rosa to version 2: EXTEND demo witness 3",
-        "turn 1 of 3: quechua 2 3 spanish 3 4",
-        "turn 2 of 3: quechua 0 1 spanish 2 3",
-        "turn 3 of 3: quechua 2 3 spanish 3 4",
-      ]
-    }
-  })
-}
-
-test "a refused amendment isn't logged" {
-  with_server(() => {
-    publish_demo()
-    expect send("rosa", "CREATE mono 2 4 sala") == "OK 2"
-    since = checkpoint()
-    for (person, line, reply) in [
-      ("rosa", "SEAL mono r sala 2 3 sala 0 1", "ERR link"),
-      ("rosa", "SEAL demo x quechua 0 1 quechua 2 3", "ERR link"),
-      ("rosa", "UNSEAL demo x", "ERR missing"),
-      ("rosa", "CLEAR demo witness anna", "ERR person"),
-      ("rosa", "REVOKE demo witness ana", "ERR person"),
-      ("ana", "CLEAR demo witness ana", "ERR denied"),
-    ] {
-      expect send(person, line) == reply
-    }
-
-    expect since.log_lines().is_empty()
-  })
-}
-
-test "a clerk who hangs up before the reply is still logged" {
-  with_server(() => {
-    publish_demo()
-    since = checkpoint()
-    set_disk_fault(:slow(500ms))
-    expect write_bytes("rosa", "CLEAR demo witness rosa\n", 100ms).bytes().is_empty()
-    close("rosa")
-    wait(5s)
-    expect amendments_since(since) == ["amendment by rosa to version 2: CLEAR demo witness rosa"]
-  })
-}
-
-test "no name can forge a line of the log, or is cut short in it" {
-  (name, shown) = each(
-    ("Ñusta", "Ñusta"),
-    ("a\u{85}b", `a\xc2\x85b`),
-    ("a\u{2028}b", `a\xe2\x80\xa8b`),
-    ("a\u{202e}b", `a\xe2\x80\xaeb`),
-    (`a\x0ab`, `a\x5cx0ab`),
-    (`"`.repeat(128), `\x22`.repeat(128)),
-  )
-  with_server(() => {
-    change_tokens("{name} 2 {token_of("new")}\n")
-    expect send("new", "AUTH {token_of("new")}") == "OK {name} clerk"
-    expect send("new", "CREATE {name} 2 4 {name}") == "OK 2"
-    since = checkpoint()
-    lines = ["SEAL @ @ @ 0 1 @ 2 3", "CLEAR @ @ @", "REVOKE @ @ @", "UNSEAL @ @"]
-    for done, line in lines {
-      expect send("new", line.replace("@", name)) == "OK {done + 1}"
-    }
-
-    expect amendments_since(since) == List.filled_by(4, done => {
-      "amendment by @ to version {done + 1}: {lines[done]}".replace("@", "\"{shown}\"")
-    })
-
-    expect send("new", "SEAL @ @ @ 0 1 @ 2 3".replace("@", name)) == "OK 5"
-    for (command, version) in [("EXTEND @ @ 1", 6), ("RECUT @ @ 6 1", 7)] {
-      before = checkpoint()
-      turn = "@ 0 1 @ 0 {version - 5}"
-      expect send("new", "{command}\n{turn}".replace("@", name)) == "OK {version}"
-      logged = ["amendment by @ to version {version}: {command}", "turn 1 of 1: {turn}"]
-      expect amendments_since(before) == logged.map(line => line.replace("@", "\"{shown}\""))
     }
   })
 }
@@ -856,51 +404,6 @@ test "a sample that's withheld from the caller counts as 0 in their waveform" {
 }
 
 // ## Repeated writes
-
-// Rosa lifts the seal `t`, and Luz seals other words under that name, which makes version 3.
-fn lift_and_seal_again() {
-  change_tokens(tokens_file(roles + [("luz", 2)]))
-  sign_in("luz")
-  publish_ondas()
-  expect send("rosa", "SEAL ondas t voz 0 1 sala 0 1") == "OK 1"
-  expect send("rosa", "UNSEAL ondas t 0") == "ERR stale"
-  expect send("rosa", "UNSEAL ondas t 1") == "OK 2"
-  expect send("rosa", "UNSEAL ondas t 1") == "ERR missing"
-  expect send("luz", "SEAL ondas t voz 6 8 sala 6 8") == "OK 3"
-}
-
-test "an UNSEAL that's repeated with its version doesn't lift a colleague's new seal" {
-  with_server(() => {
-    lift_and_seal_again()
-    expect send("rosa", "UNSEAL ondas t 1") == "ERR stale"
-    expect peaks("ana", "ondas sala 4 3 2") == "OK 3 2; -6 0; 0 0"
-  })
-}
-
-test "a CLEAR that's repeated with its version doesn't undo a colleague's REVOKE" {
-  with_server(() => {
-    lift_and_seal_again()
-    since = checkpoint()
-    for _ in 0..2 { expect send("rosa", "CLEAR ondas t ana 3") == "OK 4" }
-    expect send("luz", "REVOKE ondas t ana") == "OK 5"
-    for version in [3, 6] {
-      expect send("rosa", "CLEAR ondas t ana {version}") == "ERR stale"
-    }
-
-    expect send("rosa", "CLEAR ondas t nadie 3") == "ERR person"
-    expect send("ana", "UNSEAL ondas t 5") == "ERR denied"
-    expect send("ana", "GET ondas voz 2") == "OK 5 4 {digest_of("\0\0\0\0")}\n\0\0\0\0"
-    expect amendments_since(since) == [
-      "amendment by rosa to version 4: CLEAR ondas t ana 3",
-      "amendment by rosa to version 4: CLEAR ondas t ana 3",
-      "amendment by luz to version 5: REVOKE ondas t ana",
-    ]
-
-    expect send("rosa", "CLEAR ondas t ana") == "OK 6"
-    expect send("rosa", "UNSEAL ondas t") == "OK 7"
-    expect peaks("ana", "ondas sala 4 3 2") == "OK 7 2; -6 256; -256 -256"
-  })
-}
 
 test "of clerks who uncover words at once under one version, only the first does" {
   requests = ["UNSEAL ondas p 2", "UNSEAL ondas q 2", "CLEAR ondas q ana 2"]
