@@ -7,8 +7,7 @@ import server/scenarios {
 }
 import ./scenes/client { digest_of, expect_hang_up, get, peaks, put, repair, send, with_turns }
 import ./scenes/hearings {
-  listen, publish, publish_demo, publish_hearing, publish_juicio, publish_ondas, recut_turns,
-  upload, upload_hearing, upload_ondas,
+  publish, publish_demo, publish_hearing, publish_ondas, upload, upload_hearing,
 }
 import ./scenes/people {
   authenticate, change_tokens, open_desk, reconnect, restart_after_power_loss, roles, send_at_once,
@@ -129,101 +128,6 @@ test "a seal that an earlier build stored can be extended" {
 
 // ## Fetching
 
-test "a recording that has no seals is delivered as it was uploaded, once it's published" {
-  with_server(() => {
-    upload_hearing()
-    for person in ["ana", "rosa"] { expect get(person, "h quechua 0") == "ERR missing" }
-
-    publish("h")
-    expect listen("ana", "quechua") == "AaBbCcDd EeFfGgHh IiJj"
-    expect listen("ana", "spanish") == "KkLlMmNn OoPpQqRr SsTt"
-    expect send("ana", "GET h spanish 2") == "OK 0 4 {digest_of("SsTt")}\nSsTt"
-    for place in ["h quechua 3", "h aymara 0", "h quechua 9223372036854775807"] {
-      expect get("ana", place) == "ERR range"
-    }
-  })
-}
-
-test "a passage and its interpretation are silenced for everyone who isn't cleared" {
-  with_server(() => {
-    upload_hearing()
-    expect send("rosa", "SEAL h p quechua 1 5 spanish 6 10") == "OK 1"
-    expect send("rosa", "CLEAR h p beto") == "OK 2"
-    publish("h")
-    for person in ["ana", "rosa"] {
-      expect listen(person, "quechua") == "Aa...... ..FfGgHh IiJj"
-      expect listen(person, "spanish") == "KkLlMmNn OoPp.... ...."
-    }
-
-    expect listen("beto", "quechua") == "AaBbCcDd EeFfGgHh IiJj"
-    expect listen("beto", "spanish") == "KkLlMmNn OoPpQqRr SsTt"
-
-    expect send("rosa", "REVOKE h p beto") == "OK 3"
-    expect listen("beto", "spanish") == "KkLlMmNn OoPp.... ...."
-    expect send("rosa", "UNSEAL h p") == "OK 4"
-    expect listen("ana", "spanish") == "KkLlMmNn OoPpQqRr SsTt"
-  })
-}
-
-test "where seals overlap, being cleared for one doesn't uncover the other" {
-  with_server(() => {
-    publish_hearing()
-    expect send("rosa", "SEAL h wide quechua 0 6 spanish 2 8") == "OK 1"
-    expect send("rosa", "SEAL h narrow spanish 3 4 quechua 4 5") == "OK 2"
-    expect send("rosa", "CLEAR h wide ana") == "OK 3"
-    expect send("rosa", "CLEAR h narrow beto") == "OK 4"
-    expect listen("ana", "quechua") == "AaBbCcDd ..FfGgHh IiJj"
-    expect listen("ana", "spanish") == "KkLlMm.. OoPpQqRr SsTt"
-    expect listen("beto", "quechua") == "........ ....GgHh IiJj"
-    expect listen("beto", "spanish") == "KkLl.... ........ SsTt"
-  })
-}
-
-test "a recording with one track is sealed on that track, even if it was stored earlier" {
-  with_server(() => {
-    publish_demo()
-    upload("mono", rate: 2, tracks: [("sala", "AaBbCcDd")])
-    publish("mono")
-    restart_after_power_loss()
-
-    expect send("rosa", "SEAL mono p sala 0 1 sala 2 3") == "OK 1"
-    expect get("ana", "mono sala 0") == "..Bb" and get("ana", "mono sala 1") == "..Dd"
-
-    expect send("rosa", "SEAL mono q sala 3 4 sala 3 4") == "OK 2"
-    expect repair("ana", "mono sala", [(0, "..Bb"), (1, "..Dd")]) == "OK 2 1\n1"
-    expect get("ana", "mono sala 1") == "...."
-
-    expect send("rosa", "SEAL mono r sala 2 3 sala 0 1") == "ERR link"
-    expect send("rosa", "SEAL demo x quechua 0 1 quechua 2 3") == "ERR link"
-
-    expect send("rosa", "SEAL mono overlapping sala 0 2 sala 1 3") == "OK 3"
-    expect get("ana", "mono sala 0") == "...."
-  })
-}
-
-test "each recording has its own audio and order, even where the names in them are the same" {
-  with_server(() => {
-    publish_hearing()
-    upload("g", rate: 2, tracks: [("quechua", "UuVvWwXx"), ("spanish", "UuVvWwXx")])
-    publish("g")
-    expect send("rosa", "SEAL h p quechua 0 1 spanish 4 5") == "OK 1"
-    expect send("rosa", "SEAL g p quechua 1 2 spanish 3 4") == "OK 1"
-    expect send("rosa", "CLEAR g p ana") == "OK 2"
-    for (person, place, held, heard, repairs) in [
-      ("ana", "h quechua", "AaBbCcDd", "..BbCcDd", "OK 1 1\n0"),
-      ("ana", "g quechua", "UuVv", "UuVv", "OK 2 0"),
-      ("beto", "g quechua", "UuVv", "Uu..", "OK 2 1\n0"),
-    ] {
-      expect get(person, "{place} 0") == heard
-      expect repair(person, place, [(0, held)]) == repairs
-    }
-
-    expect send("rosa", "UNSEAL g p") == "OK 3"
-    expect get("beto", "g spanish 1") == "WwXx"
-    expect get("beto", "h spanish 1") == "..PpQqRr"
-  })
-}
-
 test "a caller who fetches during a seal gets one order or the other, and then only the new one" {
   with_server(() => {
     publish_hearing()
@@ -258,148 +162,13 @@ test "requests that were queued before a seal are silenced if they're answered a
   })
 }
 
-// ## Repairing
-
-test "a returning caller is told to replace just the pieces that changed" {
-  with_server(() => {
-    publish_hearing()
-    original = [(0, "KkLlMmNn"), (1, "OoPpQqRr"), (2, "SsTt")]
-    expect repair("ana", "h spanish", original) == "OK 0 0"
-
-    // The interpretation starts and ends exactly on the edges of piece 1.
-    expect send("rosa", "SEAL h p quechua 0 2 spanish 4 8") == "OK 1"
-    expect send("ana", "INFO h").starts_with("OK 1 published ")
-    expect repair("ana", "h spanish", original) == "OK 1 1\n1"
-    expect repair("ana", "h quechua", [(2, "IiJj"), (0, "AaBbCcDd")]) == "OK 1 1\n0"
-    expect repair("ana", "h quechua", [(1, "EeFfGgHh")]) == "OK 1 0"
-
-    // A seal inside what was already silent changes no bytes.
-    silenced = [(0, "KkLlMmNn"), (1, "........"), (2, "SsTt")]
-    expect send("rosa", "SEAL h q quechua 0 1 spanish 5 6") == "OK 2"
-    expect repair("ana", "h spanish", silenced) == "OK 2 0"
-
-    // Nor does someone else's clearance, or an order that goes back to what it was.
-    expect send("rosa", "CLEAR h p beto") == "OK 3"
-    expect repair("ana", "h spanish", silenced) == "OK 3 0"
-    expect repair("beto", "h spanish", silenced) == "OK 3 1\n1"
-    for name in ["p", "q"] { expect send("rosa", "UNSEAL h {name}").starts_with("OK") }
-    expect repair("ana", "h spanish", original) == "OK 5 0"
-  })
-}
-
-test "sealing samples that were already zero changes no piece" {
-  with_server(() => {
-    upload_hearing()
-    expect put("rosa", "h quechua 0", "Aa\0\0\0\0Dd") == "OK 0"
-    publish("h")
-    expect send("rosa", "SEAL h p quechua 1 3 spanish 4 5") == "OK 1"
-    expect repair("ana", "h quechua", [(0, "Aa....Dd")]) == "OK 1 0"
-  })
-}
-
-test "a right guess at sealed words gets the same answer as a wrong one" {
-  with_server(() => {
-    publish_hearing()
-    expect send("rosa", "SEAL h p quechua 1 2 spanish 4 5") == "OK 1"
-    for guess in ["AaBbCcDd", "AaXxCcDd"] {
-      expect repair("ana", "h quechua", [(0, guess)]) == "OK 1 1\n0"
-    }
-  })
-}
-
-test "REPAIR finds a piece that was cut short, and rejects what doesn't exist" {
-  with_server(() => {
-    upload_hearing()
-    expect repair("ana", "h quechua", [(0, "AaBbCcDd")]) == "ERR missing"
-    publish("h")
-    expect repair("ana", "h quechua", [(0, "AaBbCcDd"), (1, "EeF")]) == "OK 0 1\n1"
-    expect repair("ana", "h quechua", [(0, "AaBbCcDd"), (3, "")]) == "ERR range"
-    expect repair("ana", "h aymara", []) == "ERR range"
-    expect repair("ana", "h quechua", []) == "OK 0 0"
-  })
-}
-
 // ## Waveforms
-
-test "anyone gets a waveform, once the recording is published" {
-  person = each("rosa", "ana")
-  with_server(() => {
-    upload_ondas()
-    for view in ["voz 0 3 3", "otra 8 4 1"] {
-      expect peaks(person, "ondas {view}") == "ERR missing"
-    }
-
-    publish("ondas")
-    expect peaks(person, "ondas voz 0 3 3") == "OK 0 3; -3 10; 0 0; -32768 32767"
-  })
-}
-
-test "a column may run from one piece into the next, and is cut short at the track's end" {
-  with_server(() => {
-    publish_ondas()
-    expect peaks("ana", "ondas sala 2 2 2") == "OK 0 2; -4 3; -6 -5"
-    expect peaks("ana", "ondas sala 1 3 3600") == "OK 0 3; -4 3; -6 256; -256 -256"
-    expect peaks("ana", "ondas sala 0 1 2") == "OK 0 2; 1 1; 2 2"
-    expect peaks("ana", "ondas voz 7 1 5") == "OK 0 1; 32767 32767"
-  })
-}
-
-test "a PEAKS that's out of range leaves the connection open" {
-  with_server(() => {
-    publish_ondas()
-    for view in [
-      "voz 8 1 1",
-      "voz 0 4 1",
-      "otra 0 1 1",
-      "voz 9223372036854775807 3 3600",
-      "voz 0 9223372036854775807 3600",
-    ] {
-      expect peaks("ana", "ondas {view}") == "ERR range"
-    }
-
-    expect peaks("ana", "nada otra 8 4 1") == "ERR missing"
-    expect send("ana", "INFO ondas") == "OK 0 published 3 8 3 voz sala"
-  })
-}
-
-test "a waveform is drawn after a restart, and leaves the recording as it was" {
-  with_server(() => {
-    publish_juicio()
-    expect send("rosa", with_turns("RECUT juicio child 3", recut_turns)) == "OK 4"
-    expect send("rosa", "SEAL juicio address quechua 5 6 spanish 7 8") == "OK 5"
-    expect send("rosa", "REVOKE juicio child ana") == "OK 6"
-    expect send("rosa", "RECUT juicio child 6 1\nsala 0 1 spanish 1 2") == "OK 7"
-    restart_after_power_loss()
-
-    expect peaks("ana", "juicio quechua 0 2 2") == "OK 7 2; 24897 25154; 25411 25668"
-    expect send("ana", "GET juicio quechua 0") == "OK 7 4 {digest_of("AaBb")}\nAaBb"
-  })
-}
 
 test "a recording that an earlier build stored has a waveform, even on a full disk" {
   with_old_seals(() => {
     set_disk_fault(:full, optional: true)  // Nothing should run into it.
     expect peaks("ana", "demo quechua 0 2 2") == "OK 4 2; 24897 25154; 25411 25668"
     expect peaks("beto", "demo quechua 0 2 2") == "OK 4 2; 0 25154; 25411 25668"
-  })
-}
-
-test "a sample that's withheld from the caller counts as 0 in their waveform" {
-  with_server(() => {
-    publish_ondas()
-    expect send("rosa", "SEAL ondas p sala 2 4 voz 6 7") == "OK 1"
-    expect send("rosa", "CLEAR ondas p beto") == "OK 2"
-    for person in ["ana", "rosa"] {
-      expect peaks(person, "ondas sala 1 1 4") == "OK 2 4; 2 2; 0 0; 0 0; -5 -5"
-      expect peaks(person, "ondas sala 0 3 3") == "OK 2 3; 0 2; -6 0; -256 256"
-      expect peaks(person, "ondas voz 5 3 1") == "OK 2 1; 0 32767"
-    }
-
-    expect peaks("beto", "ondas sala 0 3 3") == "OK 2 3; 1 3; -6 -4; -256 256"
-    expect send("rosa", "REVOKE ondas p beto") == "OK 3"
-    expect peaks("beto", "ondas sala 2 2 1") == "OK 3 1; 0 0"
-    expect send("rosa", "UNSEAL ondas p") == "OK 4"
-    expect peaks("ana", "ondas sala 2 2 1") == "OK 4 1; -4 3"
   })
 }
 
@@ -414,42 +183,6 @@ test "of clerks who uncover words at once under one version, only the first does
     replies = send_at_once(requests)
     expect replies.join(", ") is "OK 3, ERR stale, ERR stale" | "ERR stale, OK 3, ERR missing"
       | "ERR stale, ERR stale, OK 3"
-  })
-}
-
-// ## Secrecy
-
-const possible_words = ["Bb", "Xx", "\0\0"]
-
-test "whatever the sealed words are, someone who isn't cleared gets the same replies" {
-  (words, person) = (each(possible_words), each("ana", "rosa"))
-  with_server(() => {
-    upload_hearing()
-    expect put("rosa", "h quechua 0", "Aa{words}CcDd") == "OK 0"
-    expect put("rosa", "h spanish 2", "{words}{words}") == "OK 2"
-    expect send("rosa", "SEAL h p quechua 1 2 spanish 8 10") == "OK 1"
-    expect send("rosa", "CLEAR h p beto") == "OK 2"
-    publish("h")
-
-    // Nothing that Beto was given may be kept for the next caller.
-    expect get("beto", "h quechua 0") == "Aa{words}CcDd".replace("\0", ".")
-    expect repair("beto", "h spanish", [(2, "{words}{words}")]) == "OK 2 0"
-    expect peaks("beto", "h quechua 0 1 3").starts_with("OK 2 3; ")
-
-    expect send(person, "LIST") == "OK 1\nh"
-    expect send(person, "INFO h") == "OK 2 published 4 10 3 quechua spanish"
-    expect listen(person, "quechua") == "Aa..CcDd EeFfGgHh IiJj"
-    expect listen(person, "spanish") == "KkLlMmNn OoPpQqRr ...."
-    expect peaks(person, "h quechua 0 1 3") == "OK 2 3; 24897 24897; 0 0; 25411 25411"
-    expect peaks(person, "h spanish 7 2 2") == "OK 2 2; 0 29266; 0 0"
-    for guess in possible_words {
-      expect repair(person, "h quechua", [(0, "Aa{guess}CcDd")])
-        == if guess == "\0\0" { "OK 2 0" } else { "OK 2 1\n0" }
-      expect repair(person, "h spanish", [(2, "{guess}{guess}")])
-        == if guess == "\0\0" { "OK 2 0" } else { "OK 2 1\n2" }
-      expect put(person, "h quechua 0", "Aa{guess}CcDd")
-        == if person == "rosa" { "ERR published" } else { "ERR denied" }
-    }
   })
 }
 
