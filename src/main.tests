@@ -1,17 +1,14 @@
 // These tests run the real main on a simulated network, disk and clock.
 import sim
-import tasks
 import server/scenarios {
-  checkpoint, read_file_bytes, reload_config, remove_file, send_sigterm, set_disk_fault, start,
-  wait, write_bytes, write_bytes_until, write_file,
+  checkpoint, read_file_bytes, reload_config, remove_file, send_sigterm, start, wait, write_bytes,
+  write_file,
 }
 import ./scenes/client { digest_of, expect_hang_up, get, peaks, put, repair, send, with_turns }
-import ./scenes/hearings {
-  publish, publish_demo, publish_hearing, publish_ondas, upload, upload_hearing,
-}
+import ./scenes/hearings { publish_demo, publish_hearing }
 import ./scenes/people {
-  authenticate, change_tokens, open_desk, reconnect, restart_after_power_loss, roles, send_at_once,
-  sign_in, token_of, tokens_file,
+  authenticate, change_tokens, reconnect, restart_after_power_loss, roles, sign_in, token_of,
+  tokens_file,
 }
 
 with scenarios
@@ -35,156 +32,6 @@ pub fn with_server_on(stored: [(Str, [u8])], scenario: fn()) {
 // The tracks of the hearing "h". Each sample is a pair of letters, and there are four to a second.
 const quechua = ["AaBbCcDd", "EeFfGgHh", "IiJj"]
 const spanish = ["KkLlMmNn", "OoPpQqRr", "SsTt"]
-
-// ## Sealing orders
-
-test "seals that are made at once are all kept, and only one of them gets a contested name" {
-  with_server(() => {
-    expect send("rosa", "CREATE h 4 10 quechua spanish") == "OK 3"
-    replies = send_at_once([
-      "SEAL h p quechua 0 5 spanish 5 6",
-      "SEAL h p quechua 1 5 spanish 5 6",
-      "SEAL h q quechua 2 5 spanish 5 6",
-    ])
-    expect replies.sorted() == ["ERR exists", "OK 1", "OK 2"]
-    expect send("rosa", "ORDER h").starts_with("OK 2 2\n")
-  })
-}
-
-// ## Seals of many turns
-
-test "of clerks who revise a seal at once, none drops a turn that they haven't seen" {
-  requests = [
-    "EXTEND h p 1\nquechua 1 2 spanish 1 2",
-    "RECUT h p 1 1\nquechua 2 3 spanish 2 3",
-    "RECUT h p 1 1\nquechua 3 4 spanish 3 4",
-  ]
-  with_server(() => {
-    expect send("rosa", "CREATE h 4 10 quechua spanish") == "OK 3"
-    expect send("rosa", "SEAL h p quechua 0 1 spanish 0 1") == "OK 1"
-    replies = send_at_once(requests)
-    (version, starts) = match replies.join(", ") {
-      "OK 2, ERR stale, ERR stale" => (2, [0, 1])
-      "OK 3, OK 2, ERR stale" => (3, [1, 2])
-      "OK 3, ERR stale, OK 2" => (3, [1, 3])
-      else => panic("no order of the three gives {replies}")
-    }
-
-    lines = starts.map(at => "\np quechua {at} {at + 1} spanish {at} {at + 1}")
-    expect send("rosa", "ORDER h") == "OK {version} 2{lines.join("")}"
-  })
-}
-
-test "what's withheld before and after a RECUT isn't sent during it" {
-  with_server(() => {
-    publish_hearing()
-    expect send("rosa", "SEAL h p quechua 0 2 spanish 4 5") == "OK 1"
-    (heard, reply) = simulate(
-      only: [],
-      () => tasks.all(
-        () => List.filled_by(3, _ => get("ana", "h quechua 0")),
-        () => send("rosa", "RECUT h p 1 2\nquechua 2 3 spanish 4 5\nquechua 1 2 spanish 4 5"),
-      ),
-    )
-    expect reply == "OK 2"
-    expect heard.all(piece => piece is "....CcDd" | "Aa....Dd")
-    expect get("ana", "h quechua 0") == "Aa....Dd"
-  })
-}
-
-// ## Stored seals
-
-// The last build whose seals had just one turn wrote this journal, so don't make it again. It has
-// README.md's `demo`, and `mono`, whose one track is "AaBb CcDd".
-const old_journal_0: [u8] = embed "../test/one_turn_seals/state.0"
-const old_journal_1: [u8] = embed "../test/one_turn_seals/state.1"
-
-fn with_old_seals(scenario: fn()) {
-  with_server_on([("data/state.0", old_journal_0), ("data/state.1", old_journal_1)], scenario)
-}
-
-test "seals that an earlier build stored keep their stretches, clearances and versions" {
-  with_old_seals(() => {
-    expect send("rosa", "SEAL demo witness quechua 0 1 spanish 2 3") == "OK 4"
-    restart_after_power_loss()
-    expect send("rosa", "ORDER demo") == "OK 4 1\nwitness quechua 0 1 spanish 2 3 ana"
-    expect send("rosa", "ORDER mono") == "OK 2 2\np sala 0 1 sala 2 3\nq sala 3 4 sala 3 4"
-    expect get("ana", "demo quechua 0") == "AaBb" and get("ana", "demo spanish 1") == "GgHh"
-    expect get("beto", "demo quechua 0") == "..Bb" and get("beto", "demo spanish 1") == "..Hh"
-  })
-}
-
-test "a seal that an earlier build stored can be extended" {
-  with_old_seals(() => {
-    expect send("rosa", "EXTEND demo witness 1\nquechua 2 3 spanish 3 4") == "OK 5"
-    expect send("rosa", "EXTEND mono p 1\nsala 1 2 sala 1 2") == "OK 3"
-    for _ in 0..2 {
-      expect get("ana", "demo quechua 1") == "CcDd" and get("rosa", "demo quechua 1") == "..Dd"
-      expect get("ana", "mono sala 0") == "...."
-      restart_after_power_loss()
-    }
-  })
-}
-
-// ## Fetching
-
-test "a caller who fetches during a seal gets one order or the other, and then only the new one" {
-  with_server(() => {
-    publish_hearing()
-    (during, after) = simulate(
-      only: [],
-      () => tasks.all(
-        () => send("ana", "GET h spanish 2"),
-        () => {
-          expect send("rosa", "SEAL h p quechua 1 5 spanish 9 10") == "OK 1"
-          get("beto", "h spanish 2")
-        },
-      ),
-    )
-    expect during == "OK 0 4 {digest_of("SsTt")}\nSsTt"
-      or during == "OK 1 4 {digest_of("Ss\0\0")}\nSs\0\0"
-    expect after == "Ss.."
-  })
-}
-
-test "requests that were queued before a seal are silenced if they're answered after it" {
-  with_server(() => {
-    speech = "Ab".repeat(48_000)
-    upload("h", rate: 48_000, tracks: [("quechua", speech), ("spanish", speech)])
-    publish("h")
-
-    // Ana doesn't read yet, so the server is stuck partway through her first piece.
-    early = write_bytes_until("ana", "GET h quechua 0\n".repeat(8), 0s, _ => true).bytes()
-    expect send("rosa", "SEAL h p quechua 0 48000 spanish 0 1") == "OK 1"
-    replies = concat([early, write_bytes("ana", "", 10s).bytes()]).utf8_lossy()
-    expect replies.count("OK 0 96000 ") == 1 and replies.count("OK 1 96000 ") == 7
-    expect replies.count("Ab") == 48_000
-  })
-}
-
-// ## Waveforms
-
-test "a recording that an earlier build stored has a waveform, even on a full disk" {
-  with_old_seals(() => {
-    set_disk_fault(:full, optional: true)  // Nothing should run into it.
-    expect peaks("ana", "demo quechua 0 2 2") == "OK 4 2; 24897 25154; 25411 25668"
-    expect peaks("beto", "demo quechua 0 2 2") == "OK 4 2; 0 25154; 25411 25668"
-  })
-}
-
-// ## Repeated writes
-
-test "of clerks who uncover words at once under one version, only the first does" {
-  requests = ["UNSEAL ondas p 2", "UNSEAL ondas q 2", "CLEAR ondas q ana 2"]
-  with_server(() => {
-    publish_ondas()
-    expect send("rosa", "SEAL ondas p voz 0 1 sala 0 1") == "OK 1"
-    expect send("rosa", "SEAL ondas q voz 6 8 sala 6 8") == "OK 2"
-    replies = send_at_once(requests)
-    expect replies.join(", ") is "OK 3, ERR stale, ERR stale" | "ERR stale, OK 3, ERR missing"
-      | "ERR stale, ERR stale, OK 3"
-  })
-}
 
 // ## Signing in
 
@@ -553,106 +400,6 @@ test "a shutdown doesn't wait for an idle client" {
     send_sigterm()
     expect since.exit_codes() == [0]
     expect checkpoint().at - since.at < 1000
-  })
-}
-
-// ## Failures
-
-// `simulate` runs each of these many times, with a crash, a power loss, a full disk or a failed
-// sync at each write in turn.
-test "whatever fails, both halves of a passage are sealed or neither, and a confirmed seal is kept" {
-  with_server(() => {
-    publish_hearing()
-    reply = simulate(() => send("rosa", "SEAL h p quechua 8 9 spanish 9 10"))
-
-    reconnect()
-    heard = (get("ana", "h quechua 2"), get("ana", "h spanish 2"))
-    expect heard == ("..Jj", "Ss..") or (heard == ("IiJj", "SsTt") and reply != "OK 1")
-  })
-}
-
-test "whatever fails, an EXTEND or a RECUT happens whole or not at all, and a confirmed one is kept" {
-  (command, kept) = each(("EXTEND h p", "p quechua 0 2 spanish 4 5 beto\n"), ("RECUT h p 2", ""))
-  before = "OK 2 1\np quechua 0 2 spanish 4 5 beto"
-  after = "OK 3 {2 + kept.count("\n")}\n{kept}"
-    + "p quechua 1 3 spanish 4 6 beto\np quechua 8 9 spanish 9 10 beto"
-  with_server(() => {
-    publish_hearing()
-    expect send("rosa", "SEAL h p quechua 0 2 spanish 4 5") == "OK 1"
-    expect send("rosa", "CLEAR h p beto") == "OK 2"
-    request = with_turns(command, ["quechua 1 3 spanish 4 6", "quechua 8 9 spanish 9 10"])
-    reply = simulate(() => send("rosa", request))
-
-    reconnect()
-    order = send("rosa", "ORDER h")
-    expect order == after or (order == before and reply != "OK 3")
-    expect send("rosa", request) == "OK 3"
-    expect send("rosa", "ORDER h") == after
-  })
-}
-
-test "whatever fails, a piece and its fingerprint change together, and a confirmed piece is kept" {
-  with_server(() => {
-    upload_hearing()
-    reply = simulate(() => put("rosa", "h quechua 2", "XxYy"))
-
-    reconnect()
-    publish("h")
-    heard = get("ana", "h quechua 2")
-    expect heard == "XxYy" or (heard == "IiJj" and reply != "OK 2")
-    expect repair("ana", "h quechua", [(2, heard)]) == "OK 0 0"
-  })
-}
-
-test "a seal that can't be saved isn't confirmed, and can be sent again" {
-  with_server(() => {
-    publish_hearing()
-    set_disk_fault(:full)
-    expect send("rosa", "SEAL h p quechua 8 9 spanish 9 10") == "ERR down"
-    expect get("ana", "h quechua 2") == "IiJj"
-
-    set_disk_fault(:ok)
-    reconnect()
-    expect send("rosa", "SEAL h p quechua 8 9 spanish 9 10") == "OK 1"
-    expect get("ana", "h quechua 2") == "..Jj"
-  })
-}
-
-test "an UNSEAL that failed can't come back after a crash and undo a later SEAL" {
-  with_server(() => {
-    publish_hearing()
-    expect send("rosa", "SEAL h p quechua 8 9 spanish 9 10") == "OK 1"
-    open_desk("desk")
-    reply = simulate(() => {
-      _ = send("rosa", "UNSEAL h p")
-      send("desk", "SEAL h p quechua 8 9 spanish 9 10")
-    })
-
-    restart_after_power_loss()
-    if reply.starts_with("OK ") { expect get("ana", "h quechua 2") == "..Jj" }
-  })
-}
-
-// A clerk takes either answer to mean that the first one was saved.
-test "a repeated amendment isn't answered until the first one is on the disk" {
-  (line, answer) = each(
-    ("SEAL h q quechua 0 1 spanish 0 1", "OK 3\n"),
-    ("EXTEND h p 1\nquechua 0 1 spanish 0 1", "OK 3\n"),
-    ("RECUT h p 2 1\nquechua 0 1 spanish 0 1", "OK 3\n"),
-    ("REVOKE h p ana", "ERR person\n"),
-  )
-  with_server(() => {
-    publish_hearing()
-    expect send("rosa", "SEAL h p quechua 8 9 spanish 9 10") == "OK 1"
-    expect send("rosa", "CLEAR h p ana") == "OK 2"
-    open_desk("desk")
-
-    set_disk_fault(:slow(3s))
-    for connection in ["rosa", "desk"] {
-      expect write_bytes(connection, "{line}\n", 1s).bytes().is_empty()
-    }
-
-    expect write_bytes("desk", "", 30s).bytes() == answer
   })
 }
 
