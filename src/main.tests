@@ -1,15 +1,10 @@
-// These tests run the real main on a simulated network, disk and clock.
+// Runs the real main on a simulated network, disk and clock, and tests how it starts and stops. The
+// tests of what it does in between are in scenes/.
 import sim
-import server/scenarios {
-  checkpoint, read_file_bytes, reload_config, remove_file, send_sigterm, start, wait, write_bytes,
-  write_file,
-}
-import ./scenes/client { digest_of, expect_hang_up, get, peaks, put, repair, send, with_turns }
-import ./scenes/hearings { publish_demo, publish_hearing }
-import ./scenes/people {
-  authenticate, change_tokens, reconnect, restart_after_power_loss, roles, sign_in, token_of,
-  tokens_file,
-}
+import server/scenarios { checkpoint, send_sigterm, start, write_file }
+import ./scenes/client { get, peaks, put, repair, send, with_turns }
+import ./scenes/hearings { publish_hearing }
+import ./scenes/people { restart_after_power_loss, roles, sign_in, tokens_file }
 
 with scenarios
 
@@ -33,161 +28,6 @@ pub fn with_server_on(stored: [(Str, [u8])], scenario: fn()) {
 const quechua = ["AaBbCcDd", "EeFfGgHh", "IiJj"]
 const spanish = ["KkLlMmNn", "OoPpQqRr", "SsTt"]
 
-// ## Signing in
-
-test "nothing is run without a valid token" {
-  first_line = each("INFO h", "AUTH", "AUTH ", "AUTH rosa", "AUTH {token_of("nadie")}")
-  with_server(() => {
-    expect_hang_up("stranger", "{first_line}\nCREATE h 4 10 quechua", "ERR token")
-    expect send("rosa", "INFO h") == "ERR missing"
-  })
-}
-
-test "an interpreter can't make a clerk's requests" {
-  with_server(() => {
-    expect send("second", "AUTH {token_of("ana")}") == "OK ana interpreter"
-    expect send("ana", "CREATE h 4 10 quechua") == "ERR denied"
-    expect send("rosa", "INFO h") == "ERR missing"
-  })
-}
-
-test "only the role 2 makes a clerk, and only the role 1 an interpreter" {
-  role = each(0, 1, 2, 3, 4, 1 << 30)
-  with_server(() => {
-    change_tokens(tokens_file(roles + [("ciro", role)]))
-    if role is not 1 | 2 {
-      return expect_hang_up("ciro", "AUTH {token_of("ciro")}", "ERR token")
-    }
-
-    expect send("ciro", "AUTH {token_of("ciro")}")
-      == if role == 2 { "OK ciro clerk" } else { "OK ciro interpreter" }
-    expect send("ciro", "CREATE h 4 10 quechua") == if role == 2 { "OK 3" } else { "ERR denied" }
-  })
-}
-
-test "the role 0 shuts someone out, and their clearance is there when they come back" {
-  with_server(() => {
-    publish_demo()
-    expect send("rosa", "CLEAR demo witness ana") == "OK 2"
-    change_tokens(tokens_file([("rosa", 2), ("ana", 0)]))
-    expect_hang_up("ana", "INFO demo", "ERR token")
-    expect authenticate("ana") == "ERR token"
-    expect send("rosa", "CLEAR demo witness ana") == "ERR person"
-
-    change_tokens(tokens_file([("rosa", 2), ("ana", 3)]))
-    expect authenticate("ana") == "ERR token"
-
-    change_tokens(tokens_file([("rosa", 2), ("ana", 1)]))
-    expect authenticate("ana") == "OK ana interpreter"
-    expect send("ana", "GET demo spanish 1") == "OK 2 4 {digest_of("GgHh")}\nGgHh"
-  })
-}
-
-test "a line with a role other than 1 or 2 is as good as no line" {
-  (first, second) = (each(0, 1, 2, 3, 1 << 30), each(0, 1, 2, 3))
-  lines = [("first", first), ("second", second)]
-  counted = [first, second].filter(role => role is 1 | 2)
-  with_server(() => {
-    publish_demo()
-    expect send("rosa", "CLEAR demo witness ana") == "OK 2"
-    change_tokens(
-      tokens_file([("rosa", 2)])
-        + lines.map(((label, role)) => "ana {role} {token_of(label)}\n").join("")
-    )
-
-    for (label, role) in lines {
-      expect send(label, "AUTH {token_of(label)}") == match role {
-        1 | 2 => if counted.has(1) { "OK ana interpreter" } else { "OK ana clerk" }
-        else => "ERR token"
-      }
-    }
-
-    expect send("rosa", "CLEAR demo witness ana")
-      == if counted.is_empty() { "ERR person" } else { "OK 2" }
-    expect send("rosa", "REVOKE demo witness ana") == "OK 3"
-  })
-}
-
-test "a clerk's name may be any word" {
-  name = each("Ñusta", "r.quispe@poder-judicial", "sala:3/a", "x".repeat(128))
-  with_server(() => {
-    change_tokens("{name} 2 {token_of("new")}\n")
-    expect send("new", "AUTH {token_of("new")}") == "OK {name} clerk"
-  })
-}
-
-test "a name that's listed in both roles is an interpreter" {
-  with_server(() => {
-    change_tokens(tokens_file(roles) + "ana 2 another-0123456789abcdef\n")
-    expect send("ana", "CREATE h 4 10 quechua") == "ERR denied"
-    expect send("second", "AUTH another-0123456789abcdef") == "OK ana interpreter"
-  })
-}
-
-test "a token in another role doesn't get a clerk's powers from its owner's name" {
-  role = each(0, 3)
-  with_server(() => {
-    change_tokens(tokens_file(roles) + "rosa {role} another-0123456789abcdef\n")
-    expect_hang_up("second", "AUTH another-0123456789abcdef\nCREATE h 4 11 quechua", "ERR token")
-    expect send("rosa", "CREATE h 4 10 quechua") == "OK 3"
-  })
-}
-
-test "a change to the tokens file reaches connections that are already open" {
-  with_server(() => {
-    change_tokens(tokens_file([("rosa", 1), ("beto", 2)]))
-    expect send("rosa", "CREATE h 4 10 quechua") == "ERR denied"
-    expect send("beto", "CREATE h 4 10 quechua") == "OK 3"
-
-    expect_hang_up("ana", "INFO h", "ERR token")
-  })
-}
-
-test "a tokens file that can't be used is logged once, and so is its mending" {
-  without_ana = tokens_file([("rosa", 2), ("beto", 1)])
-  (contents, problem): (Text?, Str) = each(
-    (none, "missing"),
-    ("", "empty"),
-    (without_ana + "ciro clerk {token_of("ciro")}\n", "line 3"),
-  )
-  with_server(() => {
-    wait(3s)
-    broken = checkpoint()
-    change_tokens(contents)
-    expect send("ana", "LIST") == "ERR down"
-    wait(10s)
-    expect broken.log_lines() is [line]
-      and line.contains("reload: failed")
-      and line.contains(problem)
-
-    mended = checkpoint()
-    change_tokens(without_ana)
-    expect authenticate("ana") == "ERR token"
-    expect send("beto", "LIST") == "OK 0"
-    wait(10s)
-    expect mended.log_lines() == ["reload: done"]
-  })
-}
-
-test "a short token is warned of once for each version of the file" {
-  with_server(() => {
-    for token in ["short", "shorter"] {
-      since = checkpoint()
-      change_tokens("rosa 2 {token}\n")
-      wait(10s)
-      expect since.log_lines().count(line => line.contains("can be guessed")) == 1
-    }
-  })
-}
-
-test "SIGHUP has the tokens file read at once" {
-  (contents, answer) = each(("", "ERR down"), ("# Nobody.\n", "ERR token"))
-  with_server(() => {
-    reload_config([("tokens", contents)])
-    for (person, _) in roles { expect send(person, "LIST") == answer }
-  })
-}
-
 test "the server doesn't start with a tokens file that can't be used" {
   with_server(() => {
     send_sigterm()
@@ -195,201 +35,6 @@ test "the server doesn't start with a tokens file that can't be used" {
     since = checkpoint()
     start([])
     expect since.exit_codes() == [2]
-  })
-}
-
-test "a bad line in the tokens file stops everyone until it's mended" {
-  with_server(() => {
-    publish_demo()
-    since = checkpoint()
-    change_tokens(tokens_file([("rosa", 2)]) + "beto 1\n")
-    expect_hang_up("ana", "GET demo quechua 1", "ERR down")
-    expect_hang_up("rosa", "UNSEAL demo witness", "ERR down")
-    for person in ["ana", "rosa"] {
-      expect_hang_up("new-{person}", "AUTH {token_of(person)}", "ERR down")
-    }
-
-    expect since.was_logged("line 2")
-
-    change_tokens(tokens_file([("rosa", 2)]))
-    expect authenticate("ana") == "ERR token"
-    expect authenticate("rosa") == "OK rosa clerk"
-    expect send("rosa", "ORDER demo") == "OK 1 1\nwitness quechua 0 1 spanish 2 3"
-  })
-}
-
-test "a missing or empty tokens file stops everyone, and one with only comments lists nobody" {
-  with_server(() => {
-    change_tokens(none)
-    expect authenticate("rosa") == "ERR down"
-    change_tokens("")
-    expect authenticate("rosa") == "ERR down"
-    change_tokens("# nobody\n")
-    expect authenticate("rosa") == "ERR token"
-    change_tokens(tokens_file([("rosa", 2), ("ana", 1)]))
-    expect authenticate("rosa") == "OK rosa clerk"
-    expect authenticate("ana") == "OK ana interpreter"
-  })
-}
-
-// ## The tokens file against a model
-
-// What may be wrong with the file. Each is something that the server refuses to start with.
-type Flaw = missing | empty | no_token | no_role | extra_word | repeated_token | cut_off | not_utf8
-
-type ListedRole = Int where 0 <= it <= 3
-
-// A version of the file, with each person's role if they have a line.
-type TokensEdit {
-  rosa: ListedRole?,
-  ana: ListedRole?,
-  flaw: Flaw?,
-  pause_ms: u8,  // This moves the edit around in the server's cycle of checks.
-}
-
-type TokensEdits = List<TokensEdit> where it.size <= 6
-
-fn TokensEdit.entries(self) -> List<(Str, Int?)> { [("rosa", @rosa), ("ana", @ana)] }
-
-fn TokensEdit.apply(self) {
-  good = "# The court's people.\n"
-    + tokens_file(@entries().filter_map(((person, role)) => some((person, try role))))
-  token = token_of("ciro")
-  match @flaw {
-    none => write_file("tokens", good)
-    some(:missing) => if read_file_bytes("tokens") is not none { remove_file("tokens") }
-    some(:empty) => write_file("tokens", "")
-    some(:no_token) => write_file("tokens", good + "ciro 1\n")
-    some(:no_role) => write_file("tokens", "ciro {token}\n" + good)
-    some(:extra_word) => write_file("tokens", good + "ciro 1 {token} clerk\n")
-    some(:repeated_token) => write_file("tokens", good + "ciro 1 {token}\ndora 1 {token}\n")
-    some(:cut_off) => write_file("tokens", good + "ciro 1 {token[..8]}")
-    some(:not_utf8) => write_file("tokens", concat([good, [0xf1], " 1 {token}\n"]))
-  }
-}
-
-// The answer to AUTH depends on the file as it is now, and on nothing that came before.
-fn TokensEdit.answer(self, person: Str, role: Int?) -> Text {
-  if @flaw is not none { return "ERR down" }
-  match role {
-    some(1) => "OK {person} interpreter"
-    some(2) => "OK {person} clerk"
-    else => "ERR token"
-  }
-}
-
-test "two seconds after any edit, just those whom a good tokens file lists are served" (
-  edits: TokensEdits,
-) {
-  set_time_limit(120s)
-  with_server(() => {
-    publish_demo()
-    expect send("rosa", "CLEAR demo witness ana") == "OK 2"
-    since = checkpoint()
-    var connected = Set.of<Text>(["rosa", "ana"])
-    for change in edits {
-      wait(Duration.from_ms(4 * Int(change.pause_ms)))
-      change.apply()
-      wait(2s)
-      for (person, role) in change.entries() {
-        answer = change.answer(person, role)
-        is_served = answer.starts_with("OK ")
-        if connected.has(person) and is_served { expect send(person, "LIST") == "OK 1\ndemo" }
-        if connected.has(person) and not is_served {
-          expect_hang_up(person, "REVOKE demo witness ana", answer)
-        }
-
-        expect authenticate(person) == answer
-        if is_served { connected.add(person) } else { connected.swap_remove(person) }
-      }
-    }
-
-    change_tokens(tokens_file(roles))
-    reconnect()
-    expect send("rosa", "ORDER demo") == "OK 2 1\nwitness quechua 0 1 spanish 2 3 ana"
-    expect not since.was_logged("0123")  // Every token has this in it, even the one that's cut off.
-  })
-}
-
-// ## Connections
-
-test "a malformed line closes the connection, and the lines after it aren't run" {
-  line = each(
-    "HELLO",
-    "",
-    "INFO",
-    "INFO  h",
-    "CREATE h 4 10",
-    "CREATE h 0 10 quechua",
-    "CREATE h 192001 10 quechua",
-    "CREATE h 4 0 quechua",
-    "CREATE h 4 -1 quechua",
-    "CREATE h 4 99999999999999999999 quechua",
-    "CREATE h 4 10 quechua quechua",
-    "CREATE h 4 10 a b c d e f g h i j k l m n o p q",
-    "PUT h quechua 0 384001 {digest_of("")}",
-    "PUT h quechua 0 2 abcd",
-    "PUT h quechua 0 2 {"g".repeat(64)}",
-    "SEAL h p quechua 1 3",
-    "SEAL h p quechua 1 1099511627777 spanish 4 5",
-    "SEAL h p quechua 1 3 spanish 1099511627777 1099511627778",
-    "SEAL h p quechua 3 3 spanish 4 5",
-    "SEAL h p quechua 1 3 spanish 5 4",
-    "EXTEND h p",
-    "EXTEND h p 0",
-    "EXTEND h p -1",
-    "EXTEND h p 1",
-    "EXTEND h p 2001{"\nquechua 1 3 spanish 4 5".repeat(2_001)}",
-    "EXTEND h p 2\nquechua 1 3 spanish 4 5\nquechua 3 3 spanish 4 5",
-    "EXTEND h p 1\nquechua 1 3 spanish 4 5 ana",
-    "EXTEND h p 1\nquechua 1 {"0".repeat(5_000)}3 spanish 4 5",
-    "RECUT h p 1\nquechua 1 3 spanish 4 5",
-    "RECUT h p -1 1\nquechua 1 3 spanish 4 5",
-    "RECUT h p 1 1",
-    "RECUT h p 1 2001{"\nquechua 1 3 spanish 4 5".repeat(2_001)}",
-    "UNSEAL ondas t x",
-    "UNSEAL ondas t 5 5",
-    "CLEAR ondas t ana -1",
-    "CLEAR ondas t ana 5 5",
-    "REVOKE ondas t ana 5",
-    "REPAIR h quechua 3601",
-    "REPAIR h quechua 1",
-    "PEAKS ondas voz 0 1 0",
-    "PEAKS ondas voz 0 1 3601",
-    "PEAKS nada voz 0 0 1",
-    "PEAKS ondas voz -1 1 1",
-    "PEAKS ondas voz 0 1",
-    "PEAKS ondas voz 0 1 1 1",
-    "INFO {"h".repeat(129)}",
-    "INFO {"h".repeat(5_000)}",
-  )
-  with_server(() => {
-    expect_hang_up("rosa", "{line}\nCREATE h 4 10 quechua", "ERR bad")
-    reconnect()
-    expect send("rosa", "INFO h") == "ERR missing"
-  })
-}
-
-test "a line that isn't UTF-8 is malformed" {
-  with_server(() => {
-    reply = write_bytes("rosa", concat(["CREATE ", [0xf1], " 4 10 quechua\n"]), 10s)
-    expect reply.bytes() == "ERR bad\n"
-    expect reply.is_closed()
-  })
-}
-
-test "a connection is closed after a minute's silence in a request, or five between requests" {
-  unfinished = each(
-    "INF",
-    "REPAIR h quechua 2\n",
-    "EXTEND h p 2\nquechua 1 3 spanish 4 5\n",
-    "PUT h quechua 0 8 {digest_of("")}\n",
-  )
-  with_server(() => {
-    expect not write_bytes("rosa", unfinished, 55s).is_closed()
-    expect write_bytes("rosa", "", 10s).is_closed()
-    expect not write_bytes("ana", "", 220s).is_closed()
-    expect write_bytes("ana", "", 30s).is_closed()
   })
 }
 
