@@ -98,6 +98,15 @@ test "a missing or empty tokens file stops everyone, and one with only comments 
   })
 }
 
+test "a malformed line gets its usual error while the tokens file can't be used" {
+  with_server(() => {
+    expect send("second", "AUTH {token_of("ana")}") == "OK ana interpreter"
+    change_tokens(none)
+    expect_hang_up("ana", "INFO", "ERR bad")
+    expect_hang_up("second", "INFO ondas", "ERR down")
+  })
+}
+
 // ## Any series of edits
 
 // What may be wrong with the file. Each is something that the server refuses to start with.

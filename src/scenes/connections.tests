@@ -2,7 +2,8 @@
 import server/scenarios { write_bytes }
 import ../main { with_server }
 import ./client { digest_of, expect_hang_up, send }
-import ./people { reconnect }
+import ./hearings { publish_ondas }
+import ./people { reconnect, token_of }
 
 with scenarios
 
@@ -69,6 +70,22 @@ test "a line that isn't UTF-8 is malformed" {
     expect reply.bytes() == "ERR bad\n"
     expect reply.is_closed()
   })
+}
+
+test "a line may end with a carriage return too, though its reply doesn't" {
+  with_server(() => {
+    publish_ondas()
+    expect write_bytes("ana", "INFO ondas\r\n", 10s).bytes() == "OK 0 published 3 8 3 voz sala\n"
+  })
+}
+
+test "a second AUTH is malformed, and so is a command in small letters" {
+  line = each("AUTH {token_of("rosa")}", "info ondas")
+  with_server(() => expect_hang_up("ana", line, "ERR bad"))
+}
+
+test "a first line that's too long is malformed" {
+  with_server(() => expect_hang_up("stranger", "AUTH {"x".repeat(5_000)}", "ERR bad"))
 }
 
 test "a connection is closed after a minute's silence in a request, or five between requests" {

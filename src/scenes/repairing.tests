@@ -1,8 +1,8 @@
 // Which pieces REPAIR lists.
 import server/scenarios
 import ../main { with_server }
-import ./client { put, repair, send }
-import ./hearings { publish, publish_hearing, upload_hearing }
+import ./client { digest_of, put, repair, send }
+import ./hearings { publish, publish_hearing, publish_ondas, upload_hearing }
 
 with scenarios
 
@@ -52,5 +52,15 @@ test "REPAIR finds a piece that was cut short, and rejects what doesn't exist" {
     expect repair("ana", "h quechua", [(0, "AaBbCcDd"), (3, "")]) == "ERR range"
     expect repair("ana", "h aymara", []) == "ERR range"
     expect repair("ana", "h quechua", []) == "OK 0 0"
+  })
+}
+
+test "REPAIR answers each line in the order that it came, and reads digests in either case" {
+  (wrong, silence) = (digest_of("x"), digest_of("\0\0\0\0").upper_ascii())
+  with_server(() => {
+    publish_ondas()
+    expect send("rosa", "SEAL ondas u voz 0 1 sala 6 8") == "OK 1"
+    expect send("ana", "REPAIR ondas sala 4\n1 {wrong}\n2 {silence}\n0 {wrong}\n1 {wrong}")
+      == "OK 1 3\n1\n0\n1"
   })
 }

@@ -97,6 +97,20 @@ test "ORDER sorts by passage, then by the spoken start as a number, and then by 
   })
 }
 
+test "lifting a seal forgets who was cleared for it" {
+  with_server(() => {
+    publish_ondas()
+    expect send("rosa", "SEAL ondas u voz 0 1 sala 6 8") == "OK 1"
+    expect send("rosa", "CLEAR ondas u ana 1") == "OK 2"
+    expect peaks("ana", "ondas sala 6 2 1") == "OK 2 1; -256 256"
+
+    expect send("rosa", "UNSEAL ondas u 2") == "OK 3"
+    expect send("rosa", "SEAL ondas u voz 0 1 sala 6 8") == "OK 4"
+    expect send("rosa", "ORDER ondas") == "OK 4 1\nu voz 0 1 sala 6 8"
+    expect peaks("ana", "ondas sala 6 2 1") == "OK 4 1; 0 0"
+  })
+}
+
 // ## Versions
 
 // Rosa lifts the seal `t`, and Luz seals other words under that name, which makes version 3.

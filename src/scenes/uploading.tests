@@ -2,7 +2,7 @@
 import server/scenarios { write_bytes }
 import ../main { with_server }
 import ./client { digest_of, put, send }
-import ./hearings { publish, publish_hearing, upload_hearing }
+import ./hearings { publish, publish_hearing, publish_ondas, upload_hearing }
 import ./people { restart_after_power_loss }
 
 with scenarios
@@ -24,6 +24,7 @@ test "CREATE can be repeated, but can't replace a recording" {
     }
 
     expect send("rosa", "CREATE h 4 11 quechua spanish") == "ERR exists"
+    expect send("rosa", "CREATE h 4 10 spanish quechua") == "ERR exists"
   })
 }
 
@@ -36,6 +37,17 @@ test "recordings are listed by name, 100 at a time, and drafts only to clerks" {
     expect send("rosa", "LIST 198") == "OK 2\n199\nh"
     expect send("ana", "LIST") == "OK 1\nh"
     expect send("ana", "LIST h") == "OK 0"
+  })
+}
+
+test "LIST may start after a name that no recording has, and names are compared as bytes" {
+  with_server(() => {
+    publish_ondas()
+    expect send("rosa", "CREATE nueva 2 4 a b") == "OK 2"
+    expect send("rosa", "LIST n") == "OK 2\nnueva\nondas"
+    expect send("ana", "LIST n") == "OK 1\nondas"
+    expect send("rosa", "LIST ñ") == "OK 0"
+    expect send("rosa", "INFO Ondas") == "ERR missing"
   })
 }
 
@@ -85,6 +97,25 @@ test "a piece that doesn't fit its place or its digest is rejected" {
     damaged = "PUT h quechua 0 8 {digest_of("AaBbCcDd")}\nAaBbCcDx"
     expect write_bytes("rosa", damaged, 10s).bytes() == "ERR checksum\n"
     expect send("rosa", "UPLOADED h") == "OK 0 0"
+  })
+}
+
+test "a PUT gets the first error that applies" {
+  with_server(() => {
+    publish_ondas()
+    expect send("rosa", "CREATE nueva 2 4 a b") == "OK 2"
+    for (place, bytes, error) in [
+      ("ondas otra 9", "AaB", "published"),
+      ("nueva otra 1", "AaB", "range"),
+      ("nueva a 1", "AaB", "incomplete"),
+      ("nueva a 0", "AaB", "size"),
+      ("nueva a 0", "AaBb", "checksum"),
+    ] {
+      request = "PUT {place} {bytes.size} {digest_of("x")}\n{bytes}"
+      expect write_bytes("rosa", request, 10s).bytes() == "ERR {error}\n"
+    }
+
+    expect send("rosa", "UPLOADED nueva") == "OK 0 0"
   })
 }
 
