@@ -2,26 +2,11 @@
 // calls `fetch` itself, on the real store.
 import system { FakeDisk }
 import tasks
-import server/rules
 import server/saved_state_disk
 import ./access
-import ./layout { Layout, Span }
-import ./orders { Turn }
-import ./state { Write }
+import ./fixtures { one_piece, sample_turn, save, save_recording }
 
 with Fs, Disk, FileInfo, FileControl = FakeDisk.new()
-
-const turn: Turn = Turn {
-  original: Span { track: "quechua", start: 0, end: 1 },
-  interpretation: Span { track: "spanish", start: 0, end: 1 },
-}
-
-fn save(write: Write) {
-  _ = database.change(
-    rules.no_caller(),
-    (state, _) => state.apply("h", write, room: Int.max_value()),
-  )
-}
 
 // Nothing waits between the two calls, so they have to see the same order.
 fn check_fetch() {
@@ -33,15 +18,13 @@ fn check_fetch() {
 
 test "a seal that's confirmed while a piece is being read applies to that piece" {
   with saved_state.Store = saved_state_disk.open_in(database, "data") {
-    save(:create(Layout { rate: 1, length: 1, tracks: ["quechua", "spanish"] }))
-    for track in ["quechua", "spanish"] {
-      save(:put(track, 0, sha256.sha256("ab"), copy "ab".bytes))
-    }
-
-    save(:publish)
+    save_recording("h", one_piece, _ => copy "ab".bytes)
     _ = simulate(
       only: [],
-      () => tasks.all(() => save(:amend(:seal("p", turn))), () => for _ in 0..8 { check_fetch() }),
+      () => tasks.all(
+        () => save("h", :amend(:seal("p", sample_turn))),
+        () => for _ in 0..8 { check_fetch() },
+      ),
     )
   }
 }

@@ -4,16 +4,15 @@ import sha256
 import sim
 import system { FakeDisk }
 import tasks
-import server/rules
 import server/saved_state
 import server/saved_state_disk
 import ./access
 import ./columns { Peak, View }
 import ./delivery { Held }
-import ./layout { Layout, Span }
+import ./fixtures { save, save_recording, turn_over }
+import ./layout { Layout }
 import ./names { Name }
-import ./orders { Turn }
-import ./state { database, Write }
+import ./state { database }
 import ./waveform
 
 with Fs, Disk, FileInfo, FileControl = FakeDisk.new()
@@ -40,20 +39,10 @@ SlowReads is Disk {
 const rate = 48_000
 const seconds = 200  // That's enough for the store to write a file.
 
-fn save(name: Name, write: Write) {
-  _ = database.change(
-    rules.no_caller(),
-    (state, _) => state.apply(name, write, room: Int.max_value()),
-  )
-}
-
 // Every sample is 257.
 fn upload(name: Name) {
-  piece = List.filled(2 * rate, u8(1))
-  digest = sha256.sha256(piece)
-  save(name, :create(Layout { rate, length: seconds * rate, tracks: ["voz"] }))
-  for index in 0..seconds { save(name, :put("voz", index, digest, piece)) }
-  save(name, :publish)
+  layout = Layout { rate, length: seconds * rate, tracks: ["voz"] }
+  save_recording(name, layout, _ => List.filled(2 * rate, u8(1)))
 }
 
 fn draw() {
@@ -64,8 +53,7 @@ fn draw() {
 
 // REPAIR reads a piece's samples only if some are sealed.
 fn repair() {
-  span = Span { track: "voz", start: 0, end: seconds * rate }
-  save("h", :amend(:seal("p", Turn { original: span, interpretation: span })))
+  save("h", :amend(:seal("p", turn_over("voz", 0, seconds * rate))))
   digest = sha256.sha256(List.filled(2 * rate, u8(0)))
   held = List.filled_by(seconds, index => Held { index, digest })
   expect delivery.find_stale(access.interpreter("ana"), "h", "voz", held) == (1, [])

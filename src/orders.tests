@@ -1,22 +1,14 @@
-const hearing: Layout = Layout { rate: 4, length: 10, tracks: ["quechua", "spanish"] }
-
-const turn: Turn = Turn {
-  original: Span { track: "quechua", start: 1, end: 3 },
-  interpretation: Span { track: "spanish", start: 4, end: 6 },
-}
+import ./fixtures { one_piece, sample_turn, turn_over }
 
 test "a full order refuses a new seal, and still accepts a repeat" {
   var order = Order()
-  for number in 0..2_000 { order.amend(hearing, 0, :seal("p{number}", turn)) }
-  expect order.amend(hearing, 0, :seal("another", turn)) fails :full
-  order.amend(hearing, 0, :seal("p0", turn))
+  for number in 0..2_000 { order.amend(one_piece, 0, :seal("p{number}", sample_turn)) }
+  expect order.amend(one_piece, 0, :seal("another", sample_turn)) fails :full
+  order.amend(one_piece, 0, :seal("p0", sample_turn))
 }
 
 fn numbered_turns(from: Int, to: Int) -> Turns {
-  List.filled_by(to - from, offset => {
-    span = Span { track: "a", start: from + offset, end: from + offset + 1 }
-    Turn { original: span, interpretation: span }
-  })
+  List.filled_by(to - from, offset => turn_over("a", from + offset, from + offset + 1))
 }
 
 const long_hearing: Layout = Layout { rate: 1, length: 3_000, tracks: ["a"] }
@@ -65,11 +57,14 @@ test "a RECUT may use the room of the turns that it drops, and is full only if n
 
 test "a hundred people can be cleared for a passage" {
   var order = Order()
-  order.amend(hearing, 0, :seal("p", turn))
-  for number in 0..100 { order.amend(hearing, 0, :clear("p", "person{number}", none)) }
+  order.amend(one_piece, 0, :seal("p", sample_turn))
+  for number in 0..100 {
+    order.amend(one_piece, 0, :clear("p", "person{number}", none))
+  }
+
   based_on: Int? = each(none, 0, 1)
-  expect order.amend(hearing, 0, :clear("p", "another", based_on)) fails :full
-  order.amend(hearing, 0, :clear("p", "person0", based_on))
+  expect order.amend(one_piece, 0, :clear("p", "another", based_on)) fails :full
+  order.amend(one_piece, 0, :clear("p", "person0", based_on))
 }
 
 test "a seal stays on one track just where there's no other, and never links backward" {

@@ -1,14 +1,6 @@
 // These tests break each rule in `State.rules` on purpose, which the commands never do.
 import sha256
-import ./layout { Span }
-import ./orders { Turn }
-
-const one_piece: Layout = Layout { rate: 1, length: 1, tracks: ["quechua", "spanish"] }
-
-const turn: Turn = Turn {
-  original: Span { track: "quechua", start: 0, end: 1 },
-  interpretation: Span { track: "spanish", start: 0, end: 1 },
-}
+import ./fixtures { one_piece, sample_turn }
 
 fn upload(edit state: State, name: Name, sample: [u8]) {
   for track in one_piece.tracks {
@@ -22,7 +14,7 @@ fn is_allowed(make_edit: fn(edit State) fails Rejection) -> Bool {
   for name in ["draft", "published"] {
     before.create(name, one_piece)
     upload(edit before, name, "ab")
-    before.amend(name, :seal("p", turn))
+    before.amend(name, :seal("p", sample_turn))
   }
 
   before.publish("published")
@@ -52,7 +44,7 @@ test "only a draft's audio can change" {
 }
 
 test "an order and its version change together, one step at a time" {
-  expect is_allowed(state => state.amend("published", :seal("q", turn)))
+  expect is_allowed(state => state.amend("published", :seal("q", sample_turn)))
   expect not is_allowed(state => {
     _ = state.recordings.update("draft", it => { it.order = Frozen.of(Order()) })
   })
@@ -62,7 +54,7 @@ test "an order and its version change together, one step at a time" {
   })
 
   expect not is_allowed(state => {
-    for name in ["q", "r"] { state.amend("published", :seal(name, turn)) }
+    for name in ["q", "r"] { state.amend("published", :seal(name, sample_turn)) }
   })
 }
 

@@ -1,38 +1,18 @@
 // A scene can't tell a waveform that missed a seal from one that was slow to arrive, so these call
 // `draw` itself, on the real store.
-import sha256
 import system { FakeDisk }
 import tasks
-import server/rules
 import server/saved_state
 import server/saved_state_disk
+import ./fixtures { save, save_recording, turn_over }
 import ./layout { Layout }
-import ./orders { Turn }
-import ./state { Write }
 
 with Fs, Disk, FileInfo, FileControl = FakeDisk.new()
 
-fn save(write: Write) {
-  _ = database.change(
-    rules.no_caller(),
-    (state, _) => state.apply("h", write, room: Int.max_value()),
-  )
-}
-
 // The track's samples are 1, 2, 3 and so on, two to a second.
 fn publish(seconds: Int) {
-  save(:create(Layout { rate: 2, length: 2 * seconds, tracks: ["voz"] }))
-  for index in 0..seconds {
-    bytes: List<u8> = [u8(2 * index + 1), 0, u8(2 * index + 2), 0]
-    save(:put("voz", index, sha256.sha256(bytes), bytes))
-  }
-
-  save(:publish)
-}
-
-fn turn(start: Int, end: Int) -> Turn {
-  span = Span { track: "voz", start, end }
-  Turn { original: span, interpretation: span }
+  layout = Layout { rate: 2, length: 2 * seconds, tracks: ["voz"] }
+  save_recording("h", layout, index => [u8(2 * index + 1), 0, u8(2 * index + 2), 0])
 }
 
 // Returns the version, and each column's lowest and highest sample.
@@ -52,8 +32,8 @@ test "seals that are confirmed while a waveform is being drawn apply to all of i
       only: [],
       () => tasks.all(
         () => {
-          save(:amend(:seal("p", turn(0, 2))))
-          save(:amend(:seal("q", turn(4, 7))))
+          save("h", :amend(:seal("p", turn_over("voz", 0, 2))))
+          save("h", :amend(:seal("q", turn_over("voz", 4, 7))))
         },
         () => for _ in 0..4 {
           // Nothing waits between the two calls, so they have to see the same order.
@@ -70,13 +50,13 @@ test "a waveform follows just one version, and shows nothing that's sealed when 
   drawings = ["1 2; 3 4; 5 6", "0 0; 3 4; 5 6", "1 2; 3 4; 0 6", "1 2; 3 4; 5 6"]
   with saved_state.Store = saved_state_disk.open_in(database, "data") {
     publish(3)
-    save(:amend(:seal("p", turn(0, 2))))
+    save("h", :amend(:seal("p", turn_over("voz", 0, 2))))
     _ = simulate(
       only: [],
       () => tasks.all(
         () => {
-          save(:amend(:recut("p", 1, [turn(4, 5)])))
-          save(:amend(:unseal("p", none)))
+          save("h", :amend(:recut("p", 1, [turn_over("voz", 4, 5)])))
+          save("h", :amend(:unseal("p", none)))
         },
         () => for _ in 0..4 {
           began_at = current_version()
