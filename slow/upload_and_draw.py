@@ -7,7 +7,7 @@ import time
 from concurrent.futures import ThreadPoolExecutor
 
 sys.path.insert(0, os.path.join(os.path.dirname(os.path.abspath(__file__)), "../test"))
-from harness import CROWD, ROLES, Client, full_hearing, peaks_of, start_server, write_tokens
+from harness import CROWD, ROLES, Client, full_hearing, peaks_of, running_server, write_tokens
 
 
 def upload_full_hearing(rng):
@@ -21,8 +21,7 @@ def main():
     write_tokens(ROLES)
     rng = random.Random(1)
     minute = rng.randbytes(60 * 96_000)
-    server = start_server(1_024)
-    try:
+    with running_server(1_024):
         Client("rosa").upload("h", 48_000, {"q": minute * 60})
         expected = (0, peaks_of(minute, 48_000) * 60)
         clients = [Client(person) for person in CROWD[:180] for _ in range(3)]
@@ -36,8 +35,6 @@ def main():
             time.sleep(5)
             list(pool.map(draw, clients))
             uploading.result()
-    finally:
-        server.kill()
 
 
 main()

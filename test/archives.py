@@ -15,17 +15,12 @@ from harness import (
     ROLES,
     Busy,
     Client,
-    NotStarted,
     Refused,
+    failed_start,
     full_hearing,
-    start_server,
+    running_server,
     write_tokens,
 )
-
-
-def stop(server):
-    server.kill()
-    server.wait()
 
 
 def check_clerk_seals_in_a_crowd(seal):
@@ -46,20 +41,44 @@ def check_clerk_seals_in_a_crowd(seal):
         client.close()
 
 
-def upload_until_full(name, rate, takes):
-    """Sends each piece `takes` times. Returns the index of the one that was refused."""
+def upload_until_full(clerk, name, tracks, pieces):
+    """Returns the arguments of the PUT that got ERR full, or None if every piece was stored."""
+    counts = dict.fromkeys(tracks, 0)
+    for track, index, piece in pieces:
+        try:
+            clerk.put(name, track, index, piece)
+        except Refused as refusal:
+            assert refusal.error == "full" and index == counts[track], refusal
+            assert clerk.ask(f"UPLOADED {name}") == [str(count) for count in counts.values()]
+            return name, track, index, piece
+        counts[track] = index + 1
+
+
+def fill_with_draft(name, rate, takes):
+    """Sends each piece `takes` times. Returns the PUT that was refused."""
     rng, clerk = random.Random(name), Client("rosa")
     clerk.ask(f"CREATE {name} {rate} {1_000_000 * rate} q")
-    for index in range(4_000_000_000 // (2 * rate)):
-        try:
-            for _ in range(takes):
-                clerk.put(name, "q", index, rng.randbytes(2 * rate))
-        except Refused as refusal:
-            assert refusal.error == "full" and index > 0, refusal
-            assert clerk.ask(f"UPLOADED {name}") == [str(index)]
-            clerk.put(name, "q", index - 1, rng.randbytes(2 * rate))
-            clerk.close()
-            return index
+    indexes = range(4_000_000_000 // (2 * rate))
+    pieces = (("q", index, rng.randbytes(2 * rate)) for index in indexes for _ in range(takes))
+    refused = upload_until_full(clerk, name, ["q"], pieces)
+    assert refused, "the archive never filled"
+
+    # A piece that's already there can still be replaced.
+    _, _, index, _ = refused
+    assert index > 0
+    clerk.put(name, "q", index - 1, rng.randbytes(2 * rate))
+    clerk.close()
+    return refused
+
+
+def fill_with_hearings(clerk, rng):
+    """Publishes each one that fits. Returns the PUT that was refused."""
+    for name in [f"h{number}" for number in range(8)]:
+        clerk.ask(f"CREATE {name} 48000 {7_200 * 48_000} q e")
+        if refused := upload_until_full(clerk, name, ["q", "e"], full_hearing(rng)):
+            assert name != "h0"
+            return refused
+        clerk.ask(f"PUBLISH {name}")
     raise AssertionError("the archive never filled")
 
 
@@ -75,75 +94,48 @@ def check_files_are_left(server, max_files):
 
 def check_archive(max_files, memory, rates, takes):
     shutil.rmtree("data", ignore_errors=True)
-    server = start_server(max_files, memory)
-    try:
+    with running_server(max_files, memory):
         clerk = Client("rosa")
         clerk.upload("h", 2, {"q": b"AaBb"})
         names = [f"draft{number}" for number in range(len(rates))]
         with ThreadPoolExecutor(len(rates)) as pool:
-            counts = list(pool.map(upload_until_full, names, rates, [takes] * len(rates)))
+            refused = list(pool.map(fill_with_draft, names, rates, [takes] * len(rates)))
 
         assert clerk.get("h", "q", 0) == b"AaBb"
         check_clerk_seals_in_a_crowd("SEAL h first q 0 1 q 0 1")
 
-        # With all the memory it likes, the server takes as many connections as it has files for.
-        for restart, restart_memory in enumerate([memory, None]):
-            stop(server)
-            server = start_server(max_files, restart_memory)
-            check_clerk_seals_in_a_crowd(f"SEAL h after{restart} q 1 2 q 1 2")
+    with running_server(max_files, memory):
+        check_clerk_seals_in_a_crowd("SEAL h second q 1 2 q 1 2")
+
+    # With all the memory it likes, the server takes as many connections as it has files for.
+    with running_server(max_files) as server:
+        check_clerk_seals_in_a_crowd("SEAL h third q 1 2 q 1 2")
         check_files_are_left(server, max_files)
 
-        stop(server)
-        server = start_server(4_096, memory)
-        Client("rosa").put(names[0], "q", counts[0], bytes(2 * rates[0]))
-    finally:
-        stop(server)
-
-
-def upload_until_refused(clerk, rng):
-    """Returns the recording and the place of the piece that was refused, and its samples."""
-    for name in [f"h{number}" for number in range(8)]:
-        clerk.ask(f"CREATE {name} 48000 {7_200 * 48_000} q e")
-        for track, index, piece in full_hearing(rng):
-            try:
-                clerk.put(name, track, index, piece)
-            except Refused as refusal:
-                assert refusal.error == "full" and name != "h0", refusal
-                counts = [index, 0] if track == "q" else [7_200, index]
-                assert clerk.ask(f"UPLOADED {name}") == [str(count) for count in counts]
-                return name, track, index, piece
-        clerk.ask(f"PUBLISH {name}")
+    with running_server(4_096, memory):
+        Client("rosa").put(*refused[0])
 
 
 def check_full_hearings():
     shutil.rmtree("data", ignore_errors=True)
-    server = start_server(256)
-    try:
+    with running_server(256):
         clerk = Client("rosa")
-        refused = upload_until_refused(clerk, random.Random(1))
+        refused = fill_with_hearings(clerk, random.Random(1))
         assert clerk.get("h0", "q", 0) == next(full_hearing(random.Random(1)))[2]
         clerk.ask("SEAL h0 first q 0 1 e 0 1")
         check_clerk_seals_in_a_crowd("SEAL h0 second q 1 2 e 1 2")
 
-        stop(server)
-        server = start_server(256)
+    with running_server(256):
         check_clerk_seals_in_a_crowd("SEAL h0 third q 2 3 e 2 3")
 
-        stop(server)
-        server = start_server(4_096)
+    with running_server(4_096):
         Client("rosa").put(*refused)
-    finally:
-        stop(server)
 
 
 def check_refuses_to_start(max_files, needed):
-    try:
-        stop(start_server(max_files))
-    except NotStarted as failure:
-        assert failure.code == 1
-        assert f"needs a file limit of {needed}, but it's {max_files}" in failure.log
-    else:
-        raise AssertionError("it started with too few files")
+    failure = failed_start(max_files)
+    assert failure.code == 1
+    assert f"needs a file limit of {needed}, but it's {max_files}" in failure.log
 
 
 def main():

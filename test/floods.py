@@ -5,7 +5,7 @@ import time
 from concurrent.futures import ThreadPoolExecutor
 from itertools import count
 
-from harness import CROWD, PORT, ROLES, Client, start_server, write_tokens
+from harness import CROWD, PORT, ROLES, Client, running_server, write_tokens
 
 SEAL_NAMES = (f"p{number}" for number in count())
 
@@ -88,14 +88,11 @@ def check_one_who_waits(request, replies):
 
 def main():
     write_tokens(ROLES)
-    server = start_server(1_024)
-    try:
+    with running_server(1_024):
         Client("rosa").upload("h", 2, {"q": b"AaBbCcDd"})
         check_every_ending()
         check_clerk_seals_during(sign_in_line("ana"), per_second=100, pause=0.05, seconds=12)
         check_clerk_seals_during(sign_in_line("ana"), per_second=300, pause=0.02, seconds=6)
-    finally:
-        server.kill()
 
 
 main()

@@ -7,6 +7,7 @@ import resource
 import socket
 import subprocess
 from array import array
+from contextlib import contextmanager
 from hashlib import sha256
 
 PORT = int(os.environ["PORT"])
@@ -25,7 +26,10 @@ def write_tokens(people):
     os.replace("tokens.new", "tokens")
 
 
-def start_server(max_files=None, memory=None):
+@contextmanager
+def running_server(max_files=None, memory=None):
+    """Runs the server on the folder `data`, and kills it at the end if it's still running."""
+
     def limit_files():
         if max_files:
             resource.setrlimit(resource.RLIMIT_NOFILE, (max_files, max_files))
@@ -36,9 +40,27 @@ def start_server(max_files=None, memory=None):
         server = subprocess.Popen(
             command, stdout=subprocess.PIPE, stderr=log, env=env, preexec_fn=limit_files
         )
-    if not server.stdout.readline().startswith(b"listening"):
-        raise NotStarted(server.wait(), open("server.log").read())
-    return server
+    try:
+        if not server.stdout.readline().startswith(b"listening"):
+            raise NotStarted(server.wait(), open("server.log").read())
+        yield server
+    finally:
+        server.kill()
+        server.wait()
+
+
+def shut_down(server):
+    server.terminate()
+    assert server.wait(timeout=30) == 0
+
+
+def failed_start(max_files=None):
+    """Returns the NotStarted of a server that has to refuse to start."""
+    try:
+        with running_server(max_files):
+            raise AssertionError("the server started")
+    except NotStarted as failure:
+        return failure
 
 
 class NotStarted(Exception):

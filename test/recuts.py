@@ -4,7 +4,7 @@ import random
 import time
 from concurrent.futures import ThreadPoolExecutor, wait
 
-from harness import CROWD, ROLES, Client, peaks_of, start_server, write_tokens
+from harness import CROWD, ROLES, Client, peaks_of, running_server, write_tokens
 
 RATE = 48_000
 
@@ -36,15 +36,12 @@ def check_moving_end(name, recorded, steps):
 def main():
     write_tokens(ROLES)
     minute = random.Random(1).randbytes(60 * 2 * RATE)
-    server = start_server()
-    try:
+    with running_server():
         Client("rosa").upload("h", RATE, {"q": minute * 60, "e": minute * 60})
         recorded = peaks_of(minute, RATE) * 60
         check_moving_end("sooner", recorded, steps=[-1])
         check_moving_end("later", recorded, steps=[1])
         check_moving_end("both", recorded, steps=[1, -1])
-    finally:
-        server.kill()
 
 
 main()

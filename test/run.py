@@ -7,7 +7,18 @@ import time
 from concurrent.futures import ThreadPoolExecutor
 from functools import partial
 
-from harness import CROWD, LONG_NAMES, ROLES, Busy, Client, cut, peaks_of, start_server, write_tokens
+from harness import (
+    CROWD,
+    LONG_NAMES,
+    ROLES,
+    Busy,
+    Client,
+    cut,
+    peaks_of,
+    running_server,
+    shut_down,
+    write_tokens,
+)
 
 FEW_FILES = 384  # With this many file descriptors, the server has room for 160 connections.
 
@@ -258,17 +269,14 @@ def check_crowds(rng):
 def main():
     write_tokens(ROLES)
     rng = random.Random(1)
-    server = start_server()
-    try:
+    with running_server():
         check_largest_pieces_with_many_callers(rng)
         check_largest_seal()
         check_recuts_with_many_callers()
         check_an_hours_waveform(rng)
         before, after = seal_an_hour(rng)
 
-        server.kill()
-        server.wait()
-        server = start_server()
+    with running_server() as server:
         assert Client("beto").peaks("long", "spanish", 0, 2_000, 3_600) == (
             2_000,
             peaks_of(b"".join(after), 2_000),
@@ -277,20 +285,13 @@ def main():
         check_withdrawn_token()
         check_unreadable_tokens_files()
         check_edit_during_a_stall(server)
+        shut_down(server)
 
-        server.terminate()
-        assert server.wait(timeout=30) == 0
-
-        write_tokens(ROLES)
-        server = start_server(FEW_FILES)
+    write_tokens(ROLES)
+    with running_server(FEW_FILES):
         check_one_person_takes_all_they_can()
-
-        server.kill()
-        server.wait()
-        server = start_server(FEW_FILES)
+    with running_server(FEW_FILES):
         check_crowds(rng)
-    finally:
-        server.kill()
 
 
 main()
