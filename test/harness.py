@@ -27,14 +27,14 @@ def write_tokens(people):
 
 
 @contextmanager
-def running_server(max_files=None, memory=None):
+def running_server(max_files=None, memory=None, port=PORT):
     """Runs the server on the folder `data`, and kills it at the end if it's still running."""
 
     def limit_files():
         if max_files:
             resource.setrlimit(resource.RLIMIT_NOFILE, (max_files, max_files))
 
-    command = [os.environ["PROGRAM"], "--listen", f"127.0.0.1:{PORT}", "--tokens", "tokens"]
+    command = [os.environ["PROGRAM"], "--listen", f"127.0.0.1:{port}", "--tokens", "tokens"]
     env = os.environ | ({"STET_MEMORY": memory} if memory else {})
     with open("server.log", "a") as log:
         server = subprocess.Popen(
@@ -54,10 +54,10 @@ def shut_down(server):
     assert server.wait(timeout=30) == 0
 
 
-def failed_start(max_files=None):
+def failed_start(max_files=None, port=PORT):
     """Returns the NotStarted of a server that has to refuse to start."""
     try:
-        with running_server(max_files):
+        with running_server(max_files, port=port):
             raise AssertionError("the server started")
     except NotStarted as failure:
         return failure
