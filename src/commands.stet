@@ -45,13 +45,13 @@ pub fn run(caller: Caller, request: Request) -> List<u8> {
 
   // REPAIR's reply is made from the list that was found for this caller, and from nothing else.
   claim if succeeds and request is :repair(name, track, held) {
-    last delivery.find_stale(caller, name, track, held) returned (version, stale)
-      and result == repair_reply(version, stale)
+    last delivery.find_replacements(caller, name, track, held) returned (version, to_replace)
+      and result == repair_reply(version, to_replace)
   }
 
   // If either is refused, it's for delivery's reason.
   claim if request is :get(..) | :repair(..) and fails Rejection(reason) {
-    delivery.fetch failed Rejection(reason) or delivery.find_stale failed Rejection(reason)
+    delivery.fetch failed Rejection(reason) or delivery.find_replacements failed Rejection(reason)
   }
 
   // The same goes for PEAKS and its waveform.
@@ -96,8 +96,8 @@ pub fn run(caller: Caller, request: Request) -> List<u8> {
       piece_reply(version, bytes)
     }
     :repair(name, track, held) => {
-      (version, stale) = delivery.find_stale(caller, name, track, held)
-      repair_reply(version, stale)
+      (version, to_replace) = delivery.find_replacements(caller, name, track, held)
+      repair_reply(version, to_replace)
     }
     :peaks(name, view) => {
       (version, peaks) = waveform.draw(caller, name, view)
@@ -244,8 +244,8 @@ fn piece_reply(version: Int, bytes: [u8]) -> List<u8> {
   concat([ok("{version} {bytes.size} {codec.hex(sha256.sha256(bytes))}"), bytes])
 }
 
-fn repair_reply(version: Int, stale: [Int]) -> List<u8> {
-  listing("{version} {stale.size}", stale.map(index => "{index}"))
+fn repair_reply(version: Int, to_replace: [Int]) -> List<u8> {
+  listing("{version} {to_replace.size}", to_replace.map(index => "{index}"))
 }
 
 fn peaks_reply(version: Int, peaks: [Peak]) -> List<u8> {

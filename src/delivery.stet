@@ -113,7 +113,12 @@ pub fn begin_long_read(name: Name) -> (ProofOnly<State>, Recording) {
 //
 // Comparing digests needs no history, so the pieces may come from any mix of earlier orders. It
 // also tells the caller nothing about audio that's now withheld, as comparing two orders would.
-pub fn find_stale(caller: Caller, name: Name, track: Name, held: [Held]) -> (Int, List<Int>) {
+pub fn find_replacements(
+  caller: Caller,
+  name: Name,
+  track: Name,
+  held: [Held],
+) -> (Int, List<Int>) {
   // **Repair.** It lists each held piece whose digest isn't that of what the caller may now hear,
   // and no other. That's given that published audio doesn't change, as `State.apply` claims.
   claim if succeeds {
@@ -140,20 +145,20 @@ pub fn find_stale(caller: Caller, name: Name, track: Name, held: [Held]) -> (Int
   if not recording.layout.tracks.has(track) { fail Rejection.range }
 
   // Each piece is a read of its own, so that other callers are served in between.
-  var stale = List<Int>()
+  var to_replace = List<Int>()
   for done, piece in held {
     invariant if first.is_valid() and every saved_state.Database<State>.state returned later {
       later.has_audio_of(first, name)
     } {
-      stale == changed(first, recording.order, caller.name, name, track, held[..done])
+      to_replace == changed(first, recording.order, caller.name, name, track, held[..done])
     }
 
     if piece.digest != read_digest(first, recording, caller, name, track, piece.index) {
-      stale.push(piece.index)
+      to_replace.push(piece.index)
     }
   }
 
-  (recording.version, stale)
+  (recording.version, to_replace)
 }
 
 fn read_digest(

@@ -29,8 +29,22 @@ pub spec fn has_sample(parts: [Span], sample: Int) -> Bool {
   any part in parts { part.start <= sample < part.end }
 }
 
+// Returns the stretches of this span that are in one of `parts`, and in none of `others`.
+pub fn Span.difference(self, parts: [Span], others: [Span]) -> List<Span> {
+  proved require every part in parts { @start <= part.start and part.end <= @end }
+  proved require every part in others { @start <= part.start and part.end <= @end }
+
+  claim every stretch in result { @start <= stretch.start and stretch.end <= @end }
+  claim every sample in @start..@end {
+    has_sample(result, sample) == (has_sample(parts, sample) and not has_sample(others, sample))
+  }
+
+  outside_parts = @without(parts)
+  @without(outside_parts + others)
+}
+
 // Returns what's left of a span once these parts of it are taken out. They may overlap.
-pub fn Span.without(self, parts: [Span]) -> List<Span> {
+fn Span.without(self, parts: [Span]) -> List<Span> {
   proved require every part in parts { @start <= part.start and part.end <= @end }
 
   claim every gap in result { @start <= gap.start and gap.end <= @end }

@@ -56,7 +56,7 @@ fn repair() {
   save("h", :amend(:seal("p", turn_over("voz", 0, seconds * rate))))
   digest = sha256.sha256(List.filled(2 * rate, u8(0)))
   held = List.filled_by(seconds, index => Held { index, digest })
-  expect delivery.find_stale(access.interpreter("ana"), "h", "voz", held) == (1, [])
+  expect delivery.find_replacements(access.interpreter("ana"), "h", "voz", held) == (1, [])
 }
 
 test "an upload doesn't make a waveform or a repair fail, however long it takes" {

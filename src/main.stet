@@ -31,8 +31,13 @@ claim never uses saved_state.Store except [
 ]
 
 // Audio is read only for GET, REPAIR and PEAKS, and nothing is saved or run but a caller's request.
-claim never uses state.State.piece except [delivery.fetch, delivery.find_stale, waveform.draw]
-claim never uses state.State.fingerprint except [delivery.find_stale]
+claim never uses state.State.piece except [
+  delivery.fetch,
+  delivery.find_replacements,
+  waveform.draw,
+]
+
+claim never uses state.State.fingerprint except [delivery.find_replacements]
 claim never uses commands.save except [commands.run]
 claim never uses commands.run except [talk.respond]
 

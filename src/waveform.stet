@@ -88,7 +88,7 @@ pub fn draw(caller: Caller, name: Name, view: View) -> (Int, List<Peak>) {
   layout = published.layout
   var recording = copy published
   columns = view.columns(layout)
-  var peaks = List.filled(columns.count(), Peak {}), stale: List<Span> = [columns.span]
+  var peaks = List.filled(columns.count(), Peak {}), to_draw: List<Span> = [columns.span]
   loop {
     invariant any saved_state.Database<State>.state returned state {
       identical(state.recordings.row(name), some(recording))
@@ -99,7 +99,7 @@ pub fn draw(caller: Caller, name: Name, view: View) -> (Int, List<Peak>) {
       later.has_audio_of(first, name)
     } {
       Source { first, name, layout, person: caller.name, order: recording.order }.has_columns(
-        columns, stale, peaks,
+        columns, to_draw, peaks,
       )
     }
 
@@ -111,7 +111,7 @@ pub fn draw(caller: Caller, name: Name, view: View) -> (Int, List<Peak>) {
       order: recording.order,
     }
 
-    source.redraw(columns, stale, edit peaks)
+    source.redraw(columns, to_draw, edit peaks)
     prove if every saved_state.Database<State>.state returned later {
       later.has_audio_of(first, name)
     } {
@@ -121,36 +121,37 @@ pub fn draw(caller: Caller, name: Name, view: View) -> (Int, List<Peak>) {
     // A clerk may have sealed more while the disk was read. Only the columns that changed are drawn
     // again, so that this catches up with one who keeps on sealing.
     latest = database.state().published(name)
-    stale = stale_stretches(recording.order.value, latest.order.value, caller.name, columns.span)
-    if stale.is_empty() { return (recording.version, peaks) }
-    proof other_columns_stay_right(source, latest.order, columns, stale, peaks)
+    to_draw =
+      stretches_to_redraw(recording.order.value, latest.order.value, caller.name, columns.span)
+    if to_draw.is_empty() { return (recording.version, peaks) }
+    proof other_columns_stay_right(source, latest.order, columns, to_draw, peaks)
     recording = latest
   }
 }
 
-// A new order leaves right each column that no stale stretch reaches into.
+// A new order leaves right each column that needn't be drawn again.
 proof fn other_columns_stay_right(
   source: Source,
   order: Frozen<Order>,
   columns: Columns,
-  stale: [Span],
+  to_draw: [Span],
   peaks: [Peak],
 ) {
   require peaks.size == columns.count()
   require every sample in columns.span.start..columns.span.end {
     source.order.withholds(source.person, columns.span.track, sample)
         == order.withholds(source.person, columns.span.track, sample)
-      or any part in stale { part.start <= sample < part.end }
+      or any part in to_draw { part.start <= sample < part.end }
   }
 
   claim if source.has_columns(columns, [], peaks) {
-    Source { ..source, order }.has_columns(columns, stale, peaks)
+    Source { ..source, order }.has_columns(columns, to_draw, peaks)
   }
 }
 
 // The parts of a span that a person may hear differently now. There are none unless more is
 // withheld, since what was drawn is then still safe to send.
-fn stale_stretches(before: Order, after: Order, person: Str, span: Span) -> List<Span> {
+fn stretches_to_redraw(before: Order, after: Order, person: Str, span: Span) -> List<Span> {
   claim every sample in span.start..span.end {
     was_withheld = before.withholds(person, span.track, sample)
     is_withheld = after.withholds(person, span.track, sample)
@@ -172,9 +173,9 @@ fn stale_stretches(before: Order, after: Order, person: Str, span: Span) -> List
   }
 
   (was, now) = (before.silences(person, span), after.silences(person, span))
-  covered = span.without(span.without(now) + was)
+  covered = span.difference(now, was)
   if covered.is_empty() { return [] }
-  uncovered = span.without(span.without(was) + now)
+  uncovered = span.difference(was, now)
   covered + uncovered
 }
 
@@ -193,8 +194,8 @@ data Excerpt { start: Position = 0, samples: List<i16> = [] }
 
 fn Excerpt.end(self) -> Int { @start + @samples.size }
 
-// Measures each column that a stale stretch reaches into.
-fn Source.redraw(self, columns: Columns, stale: [Span], edit peaks: [Peak]) {
+// Measures each column that overlaps a stretch of `to_draw`.
+fn Source.redraw(self, columns: Columns, to_draw: [Span], edit peaks: [Peak]) {
   proved require peaks.size == columns.count() and @has_track(columns.span.track, columns.span.end)
 
   claim never fails Rejection(_)
@@ -203,7 +204,7 @@ fn Source.redraw(self, columns: Columns, stale: [Span], edit peaks: [Peak]) {
   } {
     every index in 0..peaks.size {
       column = columns.at(index)
-      if is_stale(column, stale) {
+      if overlaps_any(column, to_draw) {
         @has_peak(column.track, column.start, column.end, peaks[index])
       } else {
         peaks[index] == (old peaks)[index]
@@ -218,7 +219,7 @@ fn Source.redraw(self, columns: Columns, stale: [Span], edit peaks: [Peak]) {
     } {
       @has_excerpt(columns.span.track, excerpt) and every at in 0..peaks.size {
         drawn = columns.at(at)
-        if at < index and is_stale(drawn, stale) {
+        if at < index and overlaps_any(drawn, to_draw) {
           @has_peak(drawn.track, drawn.start, drawn.end, peaks[at])
         } else {
           peaks[at] == (old peaks)[at]
@@ -227,12 +228,12 @@ fn Source.redraw(self, columns: Columns, stale: [Span], edit peaks: [Peak]) {
     }
 
     column = columns.at(index)
-    if is_stale(column, stale) { peaks[index] = @measure(column, edit excerpt) }
+    if overlaps_any(column, to_draw) { peaks[index] = @measure(column, edit excerpt) }
   }
 }
 
-fn is_stale(column: Span, stale: [Span]) -> Bool {
-  stale.any(span => span.start < column.end and column.start < span.end)
+fn overlaps_any(column: Span, stretches: [Span]) -> Bool {
+  stretches.any(span => span.start < column.end and column.start < span.end)
 }
 
 fn Source.measure(self, column: Span, edit excerpt: Excerpt) -> Peak {
@@ -316,11 +317,11 @@ pub spec fn Source.has_peak(self, track: Name, start: Int, end: Int, peak: Peak)
     and (any sample in start..end { @heard(track, sample) == peak.high })
 }
 
-// Whether each column is right, apart from those that a stale stretch reaches into.
-spec fn Source.has_columns(self, columns: Columns, stale: [Span], peaks: [Peak]) -> Bool {
+// Whether each column is right, apart from those that overlap a stretch of `to_draw`.
+spec fn Source.has_columns(self, columns: Columns, to_draw: [Span], peaks: [Peak]) -> Bool {
   peaks.size == columns.count() and every index in 0..peaks.size {
     column = columns.at(index)
-    is_stale(column, stale) or @has_peak(column.track, column.start, column.end, peaks[index])
+    overlaps_any(column, to_draw) or @has_peak(column.track, column.start, column.end, peaks[index])
   }
 }
 

@@ -125,7 +125,7 @@ class Client:
         assert sha256(piece).hexdigest() == digest
         return piece
 
-    def stale(self, recording, track, held):
+    def repair(self, recording, track, held):
         body = "".join(f"{index} {sha256(piece).hexdigest()}\n" for index, piece in enumerate(held))
         _, count = self.ask(f"REPAIR {recording} {track} {len(held)}", body.encode())
         return [int(self.replies.readline()) for _ in range(int(count))]

@@ -91,13 +91,13 @@ def check_recuts_with_many_callers():
 
 def check_repair(held, expected):
     client = Client("beto")
-    stale = client.stale("long", "spanish", held)
-    assert stale == [index for index in range(len(held)) if held[index] != expected[index]]
-    assert 0 < len(stale) < len(held)
-    for index in stale:
+    listed = client.repair("long", "spanish", held)
+    assert listed == [index for index in range(len(held)) if held[index] != expected[index]]
+    assert 0 < len(listed) < len(held)
+    for index in listed:
         held[index] = client.get("long", "spanish", index)
     assert held == expected
-    assert client.stale("long", "spanish", held) == []
+    assert client.repair("long", "spanish", held) == []
 
 
 def check_full_order_after_a_kill(rng):
