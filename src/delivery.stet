@@ -7,6 +7,7 @@ import ./names { Name }
 import ./orders { Order }
 import ./pieces { Digest, Piece }
 import ./rejection { Rejection }
+import ./source { Source }
 import ./state { database, Recording, State }
 
 // A piece that a caller has, and the digest of their copy.
@@ -95,19 +96,6 @@ pub fn read_piece(snapshot: Frozen<State>, name: Name, track: Name, index: Int) 
   store.read_state(copy snapshot, state => state.piece(name, track, index))
 }
 
-// Returns a published recording, and for claims the state that it's from. The request mustn't keep
-// that state itself, which would hold on to the store's old files.
-pub fn begin_long_read(name: Name) -> (ProofOnly<State>, Recording) {
-  claim if succeeds {
-    last saved_state.Database<State>.state returned latest
-      and identical(latest.value, result.0)
-      and identical(latest.recordings.row(name), some(result.1))
-  }
-
-  snapshot = database.state()
-  (proof_only(snapshot.value), snapshot.published(name))
-}
-
 // Returns the order's version, and the indexes of the held pieces that differ from what the caller
 // would be sent under that order.
 //
@@ -120,20 +108,18 @@ pub fn find_replacements(
   held: [Held],
 ) -> (Int, List<Int>) {
   // **Repair.** It lists each held piece whose digest isn't that of what the caller may now hear,
-  // and no other. That's given that published audio doesn't change, as `State.apply` claims.
+  // and no other.
   claim if succeeds {
-    last begin_long_read(name) returned (first, recording)
-      and refusal(recording, track, held.map(piece => piece.index)) is none
-      and result.0 == recording.version
-      and if first.is_valid() and every saved_state.Database<State>.state returned later {
-        later.has_audio_of(first, name)
-      } {
-        result.1 == changed(first, recording.order, caller.name, name, track, held)
+    last Source.open(caller, name) returned source
+      and refusal(source.first.recordings.row(name), track, held.map(piece => piece.index)) is none
+      and result.0 == source.version
+      and if source.first.is_valid() and source.audio_is_unchanged() {
+        result.1 == changed(source.first, source.order, caller.name, name, track, held)
       }
   }
 
   // The order is the one from before any piece was read.
-  claim before begin_long_read(_) { store.read_state never called }
+  claim before Source.open(_, _) { store.read_state never called }
 
   claim if fails Rejection(reason) {
     any saved_state.Database<State>.state returned first {
@@ -141,75 +127,57 @@ pub fn find_replacements(
     }
   }
 
-  (first, recording) = begin_long_read(name)
-  if not recording.layout.tracks.has(track) { fail Rejection.range }
+  source = Source.open(caller, name)
+  if not source.layout.tracks.has(track) { fail Rejection.range }
 
   // Each piece is a read of its own, so that other callers are served in between.
   var to_replace = List<Int>()
   for done, piece in held {
-    invariant if first.is_valid() and every saved_state.Database<State>.state returned later {
-      later.has_audio_of(first, name)
-    } {
-      to_replace == changed(first, recording.order, caller.name, name, track, held[..done])
+    invariant if source.first.is_valid() and source.audio_is_unchanged() {
+      to_replace == changed(source.first, source.order, caller.name, name, track, held[..done])
     }
 
-    if piece.digest != read_digest(first, recording, caller, name, track, piece.index) {
-      to_replace.push(piece.index)
-    }
+    if piece.digest != read_digest(source, track, piece.index) { to_replace.push(piece.index) }
   }
 
-  (recording.version, to_replace)
+  (source.version, to_replace)
 }
 
-fn read_digest(
-  first: ProofOnly<State>,
-  recording: Recording,
-  caller: Caller,
-  name: Name,
-  track: Name,
-  index: Int,
-) -> Digest {
-  proved require recording.is_published and identical(first.recordings.row(name), some(recording))
-
-  claim if succeeds { refusal(recording, track, [index]) is none }
-  claim if fails Rejection(reason) { refusal(recording, track, [index]) == some(reason) }
-
-  claim if succeeds
-      and first.is_valid()
-      and every saved_state.Database<State>.state returned later {
-        later.has_audio_of(first, name)
-      } {
-    result == sha256.sha256(heard(first, recording.order, caller.name, name, track, index))
-  }
-
-  store.read_state(
-    database.state(),
-    state => current_digest(state, first, recording, caller, name, track, index),
-  )
+spec fn heard_digest(source: Source, track: Name, index: Int) -> Digest {
+  sha256.sha256(heard(source.first, source.order, source.person, source.name, track, index))
 }
 
-// The order is the one that the request began with. Most pieces have nothing silenced, and their
-// samples needn't be read.
-fn current_digest(
-  state: State,
-  first: ProofOnly<State>,
-  recording: Recording,
-  caller: Caller,
-  name: Name,
-  track: Name,
-  index: Int,
-) -> Digest {
-  claim if succeeds
-      and first.is_valid()
-      and state.has_audio_of(first, name)
-      and identical(first.recordings.row(name), some(recording)) {
-    result == sha256.sha256(heard(first, recording.order, caller.name, name, track, index))
+fn read_digest(source: Source, track: Name, index: Int) -> Digest {
+  proved require source.is_published()
+
+  claim if succeeds {
+    refusal(source.first.recordings.row(source.name), track, [index]) is none
   }
 
-  order = recording.order.value
-  span = recording.layout.span_of_piece(track, index)
-  state.fingerprint(name, track, index).heard_by(caller.name, order, span)
-    else sha256.sha256(state.piece(name, track, index).heard_by(caller.name, order, span))
+  claim if fails Rejection(reason) {
+    refusal(source.first.recordings.row(source.name), track, [index]) == some(reason)
+  }
+
+  claim if succeeds and source.first.is_valid() and source.audio_is_unchanged() {
+    result == heard_digest(source, track, index)
+  }
+
+  store.read_state(database.state(), state => digest_in(state, source, track, index))
+}
+
+// Most pieces have nothing silenced, and their samples needn't be read.
+fn digest_in(state: State, source: Source, track: Name, index: Int) -> Digest {
+  claim if succeeds
+      and source.is_published()
+      and source.first.is_valid()
+      and state.has_audio_of(source.first, source.name) {
+    result == heard_digest(source, track, index)
+  }
+
+  Source { name, layout, person, order, .. } = source
+  span = layout.span_of_piece(track, index)
+  state.fingerprint(name, track, index).heard_by(person, order.value, span)
+    else sha256.sha256(state.piece(name, track, index).heard_by(person, order.value, span))
 }
 
 // Nobody is told to download again what they already have. Each held piece may have come from a

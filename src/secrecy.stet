@@ -3,13 +3,14 @@
 //
 // A reply to GET or REPAIR is made from a version and from `delivery.heard` or `delivery.changed`,
 // and a refusal doesn't look at the audio. The claims in delivery.stet and commands.stet say so.
-// That leaves those two functions, and for PEAKS, `waveform.Source.has_waveform`.
+// That leaves those two functions, and for PEAKS, `waveform.has_waveform`.
 import ./columns { Peak, View }
 import ./delivery { changed, heard, Held }
 import ./names { Name }
 import ./orders { Order }
+import ./source { Source }
 import ./state { State }
-import ./waveform { Source }
+import ./waveform { has_peak, has_waveform, heard_sample }
 
 // Whether a track is the same in both, apart from the samples that are withheld from this person.
 spec fn differ_only_where_withheld(
@@ -60,23 +61,25 @@ pub proof fn sealed_words_change_no_waveform(
   a: Source,
   b: Source,
   view: View,
-  length: Int,
   from_a: [Peak],
   from_b: [Peak],
 ) {
   require view.start >= 0 and identical(b, Source { ..a, first: b.first })
   require differ_only_where_withheld(a.first, b.first, a.order, a.person, a.name, view.track)
-  require a.has_waveform(view, length, from_a) and b.has_waveform(view, length, from_b)
+  require has_waveform(a, view, from_a) and has_waveform(b, view, from_b)
 
   claim from_a == from_b
 
-  prove every sample: Int { a.heard(view.track, sample) == b.heard(view.track, sample) }
+  prove every sample: Int {
+    heard_sample(a, view.track, sample) == heard_sample(b, view.track, sample)
+  }
+
   prove from_a.size == from_b.size
 
   prove every index in 0..from_a.size { from_a[index] == from_b[index] } by {
-    spec start = view.edge(index, length)
-    spec end = view.edge(index + 1, length)
-    prove a.has_peak(view.track, start, end, from_a[index])
-    prove b.has_peak(view.track, start, end, from_b[index])
+    spec start = view.edge(index, a.layout.length)
+    spec end = view.edge(index + 1, a.layout.length)
+    prove has_peak(a, view.track, start, end, from_a[index])
+    prove has_peak(b, view.track, start, end, from_b[index])
   }
 }
