@@ -149,13 +149,11 @@ fn log_amendment(clerk: Caller, name: Name, amendment: Amendment, version: Int) 
     }
     :extend(seal, turns) => line.add("EXTEND {name} {seal} {turns.size}")
     :recut(seal, based_on, turns) => line.add("RECUT {name} {seal} {based_on} {turns.size}")
-    :unseal(seal, _) => line.add("UNSEAL {name} {seal}")
-    :clear(seal, person, _) => line.add("CLEAR {name} {seal} {person}")
+    :unseal(seal, none) => line.add("UNSEAL {name} {seal}")
+    :unseal(seal, some(based_on)) => line.add("UNSEAL {name} {seal} {based_on}")
+    :clear(seal, person, none) => line.add("CLEAR {name} {seal} {person}")
+    :clear(seal, person, some(based_on)) => line.add("CLEAR {name} {seal} {person} {based_on}")
     :revoke(seal, person) => line.add("REVOKE {name} {seal} {person}")
-  }
-
-  if amendment is :unseal(_, some(based_on)) | :clear(_, _, some(based_on)) {
-    line.add(" {based_on}")
   }
 
   Log.line(line)

@@ -44,6 +44,14 @@ pub type Amendment =
   | clear(name: Name, person: Name, based_on: Int?)
   | revoke(name: Name, person: Name)
 
+fn Amendment.based_on(self) -> Int? {
+  match self {
+    :recut(_, version, _) => version
+    :unseal(_, version) | :clear(_, _, version) => version
+    :seal(..) | :extend(..) | :revoke(..) => none
+  }
+}
+
 pub fn Order.new() -> Order { Order {} }
 
 spec fn is_in(span: Span, track: Str, sample: Int) -> Bool {
@@ -159,13 +167,13 @@ pub fn Order.amend(edit self, layout: Layout, version: Int, amendment: Amendment
     self == old self
   }
 
+  is_current = (amendment.based_on() else version) == version
   match amendment {
     :seal(name, turn) => @seal(layout, name, turn)
     :extend(name, turns) => @extend(layout, name, turns)
-    :recut(name, based_on, turns) => @recut(layout, name, turns, is_current: based_on == version)
-    :unseal(name, based_on) => @unseal(name, is_current: (based_on else version) == version)
-    :clear(name, person, based_on) =>
-      @clear(name, person, is_current: (based_on else version) == version)
+    :recut(name, _, turns) => @recut(layout, name, turns, is_current)
+    :unseal(name, _) => @unseal(name, is_current)
+    :clear(name, person, _) => @clear(name, person, is_current)
     :revoke(name, person) => @revoke(name, person)
   }
 }
@@ -195,14 +203,16 @@ pub fn any_stretch_can_be_sealed(
 // What an amendment means: whether it takes the seal that it names from `before` to `after`, in an
 // order that was at this version.
 pub spec fn Amendment.takes(self, version: Int, before: Seal?, after: Seal?) -> Bool {
+  // One that names any other version can only leave the seal as it was.
+  if @names_another(version) and after != before { return false }
   match (self, before, after) {
     (:seal(_, turn), none, some(now)) => now.has_just([turn]) and now.cleared.is_empty()
     (:seal(_, turn), some(was), some(now)) => was.turns.has(turn) and now == was
     (:extend(_, turns), some(was), some(now)) => now.cleared == was.cleared and every turn: Turn {
       now.turns.has(turn) == (was.turns.has(turn) or turns.has(turn))
     }
-    (:recut(_, based_on, turns), some(was), some(now)) =>
-      now.cleared == was.cleared and now.has_just(turns) and (based_on == version or now == was)
+    (:recut(_, _, turns), some(was), some(now)) =>
+      now.cleared == was.cleared and now.has_just(turns)
     (:unseal(..), some(_), none) => true
     (:clear(_, person, _), some(was), some(now)) => now.turns == was.turns and every other: Text {
       now.cleared.has(other) == (was.cleared.has(other) or other == person)
