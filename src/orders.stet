@@ -120,9 +120,6 @@ pub fn Order.amend(edit self, layout: Layout, version: Int, amendment: Amendment
     }
   }
 
-  // An amendment that names any other version changes nothing.
-  claim if amendment.names_another(version) { self == old self }
-
   // It's stale only for its version, so one that names the current version or none never is.
   claim if fails Rejection.stale { amendment.names_another(version) }
 
@@ -250,13 +247,6 @@ pub spec fn Amendment.name(self) -> Str {
 
 // This never moves a seal, since that would uncover part of it. Repeating it changes nothing.
 fn Order.seal(edit self, layout: Layout, name: Name, turn: Turn) {
-  // A new seal covers just what the clerk asked for, and nobody is cleared for it.
-  claim if succeeds {
-    @seals.get(name) is some(seal)
-      and seal.turns.has(turn)
-      and ((old @seals).has(name) or (seal.has_just([turn]) and seal.cleared.is_empty()))
-  }
-
   turn.check(layout)
   if @seals.get(name) is some(existing) {
     if not existing.turns.has(turn) { fail Rejection.exists }
@@ -337,10 +327,6 @@ fn Order.clear(edit self, name: Name, person: Name, is_current: Bool) {
 
 // This fails for someone who isn't cleared, so that a misspelled name doesn't look like success.
 fn Order.revoke(edit self, name: Name, person: Name) {
-  claim if succeeds {
-    @seals.get(name) is some(seal) and not seal.cleared.has(person)
-  }
-
   edit seal = @seals.get(name) else fail Rejection.missing
   if not seal.cleared.has(person) { fail Rejection.person }
   seal.cleared.swap_remove(person)

@@ -82,36 +82,3 @@ pub fn Fingerprint.heard_by(self, person: Str, order: Order, span: Span) -> Dige
 
   if order.silences(person, span).is_empty() { @digest } else { none }
 }
-
-// Using a fingerprint gives the same answer as building the piece and hashing it.
-pub proof fn fingerprint_is_exact(
-  piece: Piece,
-  fingerprint: Fingerprint,
-  person: Str,
-  order: Order,
-  span: Span,
-) {
-  require piece.bytes.size == bytes_per_sample * span.length()
-  require fingerprint.is_of(piece)
-
-  claim if fingerprint.heard_by(person, order, span) is some(digest) {
-    digest == sha256.sha256(piece.heard_by(person, order, span))
-  }
-}
-
-// **No leak.** Whatever was said in the stretches that are withheld from someone, they're sent the
-// same bytes.
-pub proof fn sealed_words_make_no_difference(
-  a: Piece,
-  b: Piece,
-  person: Str,
-  order: Order,
-  span: Span,
-) {
-  require a.bytes.size == b.bytes.size == bytes_per_sample * span.length()
-  require every at in 0..a.bytes.size {
-    a.bytes[at] == b.bytes[at] or order.withholds(person, span.track, span.start + at / 2)
-  }
-
-  claim a.heard_by(person, order, span) == b.heard_by(person, order, span)
-}

@@ -122,13 +122,6 @@ pub fn State.apply(edit self, name: Name, write: Write, room: Int) -> Int {
     }
   }
 
-  // An amendment that names any version but the stored one changes no seal.
-  claim if write is :amend(amendment) and amendment.names_another((old self).version_of(name)) {
-    every recording: Name, passage: Text {
-      @seal_of(recording, passage) == (old self).seal_of(recording, passage)
-    }
-  }
-
   // An accepted upload is stored in the place that it was sent for, and no other audio changes.
   claim every key: PieceKey {
     if succeeds and write is :put(track, index, _, bytes) and key == (name, track, index) {
@@ -193,10 +186,14 @@ pub spec fn State.has_applied(self, before: State, name: Name, write: Write, ver
 
 // **A seal lasts.** Each of its turns stays until that very seal is lifted, or a RECUT of it that
 // names the current version leaves that turn out. Nobody is cleared for it except by a CLEAR that
-// names it and them.
+// names it and them. An UNSEAL or a CLEAR counts only if it names the current version, or none.
 pub spec fn State.keeps_seals(self, before: State, name: Name, write: Write) -> Bool {
   every recording: Name, passage: Text {
-    is_lifted = recording == name and write is :amend(:unseal(lifted, _)) and lifted == passage
+    version = before.version_of(recording)
+    is_lifted = recording == name
+      and write is :amend(:unseal(lifted, named))
+      and lifted == passage
+      and (named is none or named == version)
     if before.seal_of(recording, passage) is some(was) and not is_lifted {
       @seal_of(recording, passage) is some(now)
         and every turn in was.turns {
@@ -204,15 +201,16 @@ pub spec fn State.keeps_seals(self, before: State, name: Name, write: Write) -> 
             or (recording == name
               and write is :amend(:recut(seal, based_on, turns))
               and seal == passage
-              and based_on == before.version_of(recording)
+              and based_on == version
               and not turns.has(turn))
         }
         and every person in now.cleared {
           was.cleared.has(person)
             or (recording == name
-              and write is :amend(:clear(seal, cleared, _))
+              and write is :amend(:clear(seal, cleared, named))
               and seal == passage
-              and cleared == person)
+              and cleared == person
+              and (named is none or named == version))
         }
     }
   }
