@@ -1,4 +1,7 @@
-// Handles one connection: it signs the caller in, reads each request, and sends the reply.
+// Handles one connection: it signs the caller in, seats them, and serves their requests.
+//
+// An error closes a connection in one of two ways. A caller who isn't admitted is cut off at once,
+// by `turn_away`. Otherwise the listener closes it, after a short wait for them to stop sending.
 import error
 import net
 import server/listener
@@ -27,9 +30,7 @@ pub fn options() -> listener.Options {
 
 pub fn handle_connection(edit connection: listener.Connection) {
   // Each request is made with the token that this connection signed in with.
-  claim before respond(_, given) {
-    last sign_in returned some((accepted, _)) and accepted == given
-  }
+  claim before respond(_, given) { last sign_in returned (accepted, _) and accepted == given }
 
   // Once the caller has signed in, all that's sent is an error or the latest request's reply.
   claim before listener.Connection.send(_, bytes) {
@@ -46,59 +47,71 @@ pub fn handle_connection(edit connection: listener.Connection) {
     }
   }
 
-  signed_in = sign_in(edit connection) catch e {
+  token = admit(edit connection) catch e {
     match e {
-      Rejection(reason) => return turn_away(edit connection, reason.name)
-      listener.EndReason(:too_long) => return turn_away(edit connection, "bad")
+      Rejection(reason) => return turn_away(edit connection, reason)
+      listener.EndReason(:too_long) => return turn_away(edit connection, :bad)
       listener.EndReason(reason) => fail reason
     }
   }
 
-  (token, caller) = signed_in else return turn_away(edit connection, "token")
-  if not Seats.take_seat(caller, connection.socket) { return turn_away(edit connection, "busy") }
-  connection.send("OK {caller.name} {caller.role.name}\n")
-
-  loop {
-    connection.mark_idle()  // A shutdown doesn't wait for a connection that is between requests.
-    reply = respond(edit connection, token) catch e {
-      match e {
-        // After a bad line there's no telling where the next request begins.
-        Rejection(:bad) => return connection.send("ERR bad\n")
-        Rejection(:token) => return connection.send("ERR token\n")
-        Rejection(:down) => return connection.send("ERR down\n")
-        Rejection(reason) => concat(["ERR {reason.name}\n"])
-        listener.EndReason(reason) => fail reason
-        error.Error(failure) => {
-          Log.line("the store failed: {failure}")
-          return connection.send("ERR down\n")
-        }
-      }
-    }
-
-    // A piece that was held back to go with later replies could be sealed in the meantime.
-    connection.send(reply)
-    connection.flush()
-  }
+  serve(edit connection, token)
 }
 
-// Reads the connection's first line, and returns its token and the token's owner if it's valid.
-fn sign_in(edit connection: listener.Connection) -> (Text, Caller)? {
+// ## Signing in
+
+// Signs the caller in, gives them a seat and greets them. Returns their token.
+fn admit(edit connection: listener.Connection) -> Text {
+  (token, caller) = sign_in(edit connection)
+  if not Seats.take_seat(caller, connection.socket) { fail Rejection.busy }
+  connection.send("OK {caller.name} {caller.role.name}\n")
+  token
+}
+
+// Reads the connection's first line, and returns its token and the token's owner.
+fn sign_in(edit connection: listener.Connection) -> (Text, Caller) {
   connection.mark_idle()
-  token = try protocol.read_sign_in(edit connection)
-  caller = try access.identify(connection.socket, token)
+  token = protocol.read_sign_in(edit connection) else fail Rejection.token
+  caller = access.identify(connection.socket, token) else fail Rejection.token
   (token, caller)
 }
 
 // Refuses a connection that has no seat. It's closed at once, or the listener would keep it while
 // the caller went on sending, in room that's kept for clerks.
-fn turn_away(edit connection: listener.Connection, error: Str) {
-  connection.send("ERR {error}\n")
+fn turn_away(edit connection: listener.Connection, reason: Rejection) {
+  connection.send(reason.reply())
   connection.flush()
 
   // Closing over unread input resets the connection, which could lose the error.
   var unread = List<u8>()
   _ = Net.read_some(connection.socket, edit unread, max_piece_size)
   Net.close(connection.socket)
+}
+
+// ## Serving
+
+// Answers each request in turn, until one gets an error that closes the connection.
+fn serve(edit connection: listener.Connection, token: Str) {
+  loop {
+    connection.mark_idle()  // A shutdown doesn't wait for a connection that is between requests.
+    reply = respond(edit connection, token) catch e {
+      rejection: Rejection = match e {
+        Rejection(reason) => reason
+        listener.EndReason(reason) => fail reason
+        error.Error(failure) => {
+          Log.line("the store failed: {failure}")
+          :down
+        }
+      }
+
+      if rejection.closes { return connection.send(rejection.reply()) }
+      rejection.reply()
+    }
+
+    // A piece that was held back to go with later replies could be sealed in the meantime.
+    connection.send(reply)
+    connection.flush()
+  }
 }
 
 fn respond(edit connection: listener.Connection, token: Str) -> List<u8> {
@@ -118,10 +131,11 @@ fn respond(edit connection: listener.Connection, token: Str) -> List<u8> {
   commands.run(caller, request)
 }
 
+// The listener calls this when it ends a connection itself, or when a read or a write has failed.
 pub fn send_goodbye(socket: net.Conn, reason: listener.EndReason) {
   match reason {
-    :full => _ = Net.write(socket, "ERR busy\n")
-    :too_long => _ = Net.write(socket, "ERR bad\n")
+    :full => _ = Net.write(socket, Rejection.busy.reply())
+    :too_long => _ = Net.write(socket, Rejection.bad.reply())
     :draining | :idle | :stopped(_) | :closed | :aborted => {}
   }
 }
