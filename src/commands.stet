@@ -185,12 +185,12 @@ fn save(name: Name, write: Write) -> Int {
     State.apply returned _ and saved_state.Database.change returned _
   }
 
-  room = file_limit.archive_room()
+  quota = file_limit.archive_quota()
   database.change(rules.no_caller(), (state, _) => {
     claim state.keeps_seals(old state, name, write)
     claim if succeeds { state.has_applied(old state, name, write, result) }
 
-    state.apply(name, write, room)
+    state.apply(name, write, quota)
   })
 }
 

@@ -24,7 +24,7 @@ pub fn turn_over(track: Name, start: Int, end: Int) -> Turn {
 pub fn save(name: Name, write: Write) {
   _ = database.change(
     rules.no_caller(),
-    (state, _) => state.apply(name, write, room: Int.max_value()),
+    (state, _) => state.apply(name, write, quota: Int.max_value()),
   )
 }
 

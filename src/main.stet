@@ -10,7 +10,6 @@ import server/config
 import server/listener
 import server/saved_state
 import server/saved_state_disk
-import server/store
 import ./file_limit
 import ./seats { Seating, Seats }
 import ./secrecy
@@ -63,19 +62,6 @@ fn run_listener(options: Options) {
   if not has_listened { tasks.quit(1) }
 }
 
-fn check_file_limit() {
-  // Damage to one draft mustn't keep the clerks from sealing the rest.
-  size = store.read_state(database.state(), state => state.archive_size()) catch e {
-    Log.line("the archive couldn't be measured, so the file limit may be too low for it: {e}")
-    0
-  }
-
-  (needed, limit) = (file_limit.needed_for(size), file_limit.current())
-  if limit < needed {
-    fail config.exit_error(1, "this archive needs a file limit of {needed}, but it's {limit}")
-  }
-}
-
 // The exit code is 2 for a bad option, 3 if the data is in use, 4 if it's damaged, and 1 for any
 // other failure.
 fn main() {
@@ -84,7 +70,7 @@ fn main() {
   data: Path = options.data?.path() else "data"
   _ = config.tokens_from_file(options.tokens.path())  // It doesn't start with a bad file.
   with saved_state.Store = saved_state_disk.open_in(database, data) {
-    check_file_limit()
+    file_limit.check_at_start()
     with Readings = LatestReading(), Seats = Seating(talk.options().effective_max_connections()) {
       database.upkeep().run(() => run_listener(options))
     }

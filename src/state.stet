@@ -2,14 +2,14 @@
 import sha256
 import server/saved_state
 import server/store
-import ./layout { bytes_per_sample, Layout }
+import ./file_limit { SizeCache }
+import ./layout { Layout }
 import ./names { Name }
 import ./orders { Amendment, Order, Seal }
 import ./pieces { Digest, Fingerprint, Piece }
 import ./rejection { Rejection }
 
 const max_recordings = 1_000_000
-const piece_overhead = 1_024  // Ample for a piece's fingerprint, and the keys of both.
 
 // A recording begins as a draft, which only clerks can see.
 pub data Recording {
@@ -25,7 +25,7 @@ pub type State {
   pub readonly recordings: store.Table<Name, Recording> = store.Table(max_rows: max_recordings),
   pieces: store.Table<PieceKey, Piece, store.OnDisk> = store.Table(),
   fingerprints: store.Table<PieceKey, Fingerprint, store.OnDisk> = store.Table(),
-  totals: store.Table<Text, Int, store.Unsaved> = store.Table(),  // It caches `archive_size`.
+  pub readonly size_cache: SizeCache = SizeCache(),
 }
 
 pub State is store.Tables
@@ -104,8 +104,8 @@ spec fn State.has_no_gaps(self) -> Bool {
 pub proof fn new_state_is_valid() { claim State {}.is_valid() and State {}.has_no_gaps() }
 
 // This is the only way for other modules to change the State. The archive may grow to the size
-// `room`. Returns the version of the recording's order afterward.
-pub fn State.apply(edit self, name: Name, write: Write, room: Int) -> Int {
+// `quota`. Returns the version of the recording's order afterward.
+pub fn State.apply(edit self, name: Name, write: Write, quota: Int) -> Int {
   claim @keeps_seals(old self, name, write)
   claim if succeeds { @has_applied(old self, name, write, result) }
 
@@ -145,7 +145,17 @@ pub fn State.apply(edit self, name: Name, write: Write, room: Int) -> Int {
 
   match write {
     :create(layout) => @create(name, layout)
-    :put(track, index, digest, bytes) => @upload(name, track, index, bytes, digest, room)
+    :put(track, index, digest, bytes) => {
+      key = (name, track, index)
+      (piece, fingerprint) = @check_upload(name, track, index, bytes, digest)
+      if not @fingerprints.has(key) {
+        size = file_limit.size_with_piece(self, @recording(name).layout, quota)
+        @size_cache.set(size)
+      }
+
+      @pieces.put(key, piece)
+      @fingerprints.put(key, fingerprint)
+    }
     :publish => @publish(name)
     :amend(amendment) => @amend(name, amendment)
   }
@@ -296,62 +306,30 @@ pub fn State.uploaded_count(self, name: Name, track: Name) -> Int {
   @fingerprints.count_under((name, track))
 }
 
-// The bytes that all of the pieces take in the store, or a little more.
-pub fn State.archive_size(self) -> Int { @totals.get("archive") else @count_archive() }
-
-fn State.count_archive(self) -> Int {
-  var size = 0
-  for row in @recordings.all() {
-    Recording { layout, is_published, .. } = row.value()
-    count = if is_published {
-      layout.tracks.size * layout.piece_count()
-    } else {
-      @fingerprints.count_under(row.key())
-    }
-
-    size += count * stored_size(layout)
-  }
-
-  size
+// The pieces that a recording has over all of its tracks. Only a draft's are counted on the disk.
+pub fn State.stored_count(self, name: Name, recording: Recording) -> Int {
+  if not recording.is_published { return @fingerprints.count_under(name) }
+  recording.layout.tracks.size * recording.layout.piece_count()
 }
 
-fn State.grow_archive(edit self, growth: Int, room: Int) {
-  claim identical(self, State { ..old self, totals: @totals })
-
-  size = @archive_size() + growth
-  if size > room { fail Rejection.full }
-  @totals.put("archive", size)
-}
-
-// A track's last piece counts as much as its first.
-fn stored_size(layout: Layout) -> Int {
-  bytes_per_sample * min(layout.rate, layout.length) + piece_overhead
-}
-
-// Adds a track's next piece if there's room, or replaces an earlier one.
-fn State.upload(
-  edit self,
+// Returns what to store for an upload, which has to be a draft's next piece or an earlier one.
+fn State.check_upload(
+  self,
   name: Name,
   track: Name,
   index: Int,
   bytes: [u8],
   digest: Digest,
-  room: Int,
-) {
-  claim identical(@recordings, old @recordings)
+) -> (Piece, Fingerprint) {
+  claim if succeeds {
+    result.0.recorded() == bytes and digest == sha256.sha256(bytes)
+  }
 
   recording = @recording(name)
   if recording.is_published { fail Rejection.published }
   span = recording.layout.span_of_piece(track, index)
   if index > 0 and not @fingerprints.has((name, track, index - 1)) { fail Rejection.incomplete }
-
-  (piece, fingerprint) = pieces.receive(span, bytes, digest)
-  if not @fingerprints.has((name, track, index)) {
-    @grow_archive(stored_size(recording.layout), room)
-  }
-
-  @pieces.put((name, track, index), piece)
-  @fingerprints.put((name, track, index), fingerprint)
+  pieces.receive(span, bytes, digest)
 }
 
 pub spec fn State.stored_piece(self, name: Name, track: Name, index: Int) -> Piece? {

@@ -4,7 +4,11 @@ import ./fixtures { one_piece, sample_turn }
 
 fn upload(edit state: State, name: Name, sample: [u8]) {
   for track in one_piece.tracks {
-    state.upload(name, track, 0, sample, sha256.sha256(sample), room: Int.max_value())
+    _ = state.apply(
+      name,
+      :put(track, 0, sha256.sha256(sample), copy sample),
+      quota: Int.max_value(),
+    )
   }
 }
 
@@ -59,14 +63,14 @@ test "an order and its version change together, one step at a time" {
 }
 
 type Few = Int where 0 <= it <= 2
-type Room = Int where 0 <= it <= 10_000
+type Quota = Int where 0 <= it <= 10_000
 
 // The recording is named after its rate, less one. A restart forgets the cached size.
 type Upload { recording: Few, is_spanish: Bool, index: Few, is_after_restart: Bool }
 
-test "an upload is full just when it's a new piece that would take the archive past its room" (
+test "an upload is full just when it's a new piece that would take the archive past its quota" (
   uploads: List<Upload>,
-  room: Room,
+  quota: Quota,
 ) {
   var state = State {}, stored = Map<(Int, Text, Int), Int>()
   for number in 0..3 {
@@ -75,25 +79,26 @@ test "an upload is full just when it's a new piece that would take the archive p
   }
 
   for Upload { recording, is_spanish, index, is_after_restart } in uploads {
-    if is_after_restart { state.totals.clear() }
+    if is_after_restart { state.size_cache = SizeCache() }
     track = if is_spanish { "spanish" } else { "quechua" }
     bytes = "ab".repeat(recording + 1)
     write = Write.put(track, index, sha256.sha256(bytes), copy bytes.bytes)
     if index > 0 and not stored.has((recording, track, index - 1)) {
-      expect state.apply("{recording}", write, room) fails :incomplete
+      expect state.apply("{recording}", write, quota) fails :incomplete
     } else if stored.has((recording, track, index))
-        or stored.values().sum() + bytes.size + 1_024 <= room {
-      _ = state.apply("{recording}", write, room)
+        or stored.values().sum() + bytes.size + 1_024 <= quota {
+      _ = state.apply("{recording}", write, quota)
       stored[(recording, track, index)] = bytes.size + 1_024
     } else {
-      expect state.apply("{recording}", write, room) fails :full
+      expect state.apply("{recording}", write, quota) fails :full
     }
 
-    expect state.archive_size() == stored.values().sum() and state.pieces.size() == stored.size
+    expect file_limit.archive_size(state) == stored.values().sum()
+      and state.pieces.size() == stored.size
   }
 }
 
-test "a recording takes the same room once it's published" {
+test "a recording counts as much once it's published" {
   var state = State {}
   for name in ["h", "h2"] {
     state.create(name, one_piece)
@@ -101,5 +106,7 @@ test "a recording takes the same room once it's published" {
   }
 
   state.publish("h")
-  expect state.count_archive() == 4 * (2 + 1_024) == state.archive_size()
+  cached = file_limit.archive_size(state)
+  state.size_cache = SizeCache()
+  expect file_limit.archive_size(state) == 4 * (2 + 1_024) == cached
 }

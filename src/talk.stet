@@ -14,18 +14,13 @@ import ./rejection { Rejection }
 import ./seats { Seats }
 
 pub fn options() -> listener.Options {
-  usual = listener.Options {
+  file_limit.limit_connections(listener.Options {
     files_per_connection: 0,
     memory_per_connection: 3 * max_piece_size,
     idle_timeout: 5m,
     read_timeout: 1m,
     shutdown_timeout: 4s,
-  }
-
-  // The listener leaves a quarter of the files alone, which under a low limit isn't enough.
-  most = file_limit.max_connections(file_limit.current())
-  if usual.effective_max_connections() <= most { return usual }
-  listener.Options { ..usual, max_connections: most }
+  })
 }
 
 pub fn handle_connection(edit connection: listener.Connection) {
