@@ -147,9 +147,10 @@ pub fn State.apply(edit self, name: Name, write: Write, quota: Int) -> Int {
     :create(layout) => @create(name, layout)
     :put(track, index, digest, bytes) => {
       key = (name, track, index)
-      (piece, fingerprint) = @check_upload(name, track, index, bytes, digest)
+      recording = @recording(name)
+      (piece, fingerprint) = @check_upload(recording, key, bytes, digest)
       if not @fingerprints.has(key) {
-        size = file_limit.size_with_piece(self, @recording(name).layout, quota)
+        size = file_limit.size_with_piece(self, recording.layout, quota)
         @size_cache.set(size)
       }
 
@@ -315,9 +316,8 @@ pub fn State.stored_count(self, name: Name, recording: Recording) -> Int {
 // Returns what to store for an upload, which has to be a draft's next piece or an earlier one.
 fn State.check_upload(
   self,
-  name: Name,
-  track: Name,
-  index: Int,
+  recording: Recording,
+  key: PieceKey,
   bytes: [u8],
   digest: Digest,
 ) -> (Piece, Fingerprint) {
@@ -325,7 +325,7 @@ fn State.check_upload(
     result.0.recorded() == bytes and digest == sha256.sha256(bytes)
   }
 
-  recording = @recording(name)
+  (name, track, index) = key
   if recording.is_published { fail Rejection.published }
   span = recording.layout.span_of_piece(track, index)
   if index > 0 and not @fingerprints.has((name, track, index - 1)) { fail Rejection.incomplete }
