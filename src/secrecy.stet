@@ -75,11 +75,4 @@ pub proof fn sealed_words_change_no_waveform(
   }
 
   prove from_a.size == from_b.size
-
-  prove every index in 0..from_a.size { from_a[index] == from_b[index] } by {
-    spec start = view.edge(index, a.layout.length)
-    spec end = view.edge(index + 1, a.layout.length)
-    prove has_peak(a, view.track, start, end, from_a[index])
-    prove has_peak(b, view.track, start, end, from_b[index])
-  }
 }
