@@ -322,7 +322,7 @@ fn State.check_upload(
   digest: Digest,
 ) -> (Piece, Fingerprint) {
   claim if succeeds {
-    result.0.recorded() == bytes and digest == sha256.sha256(bytes)
+    not recording.is_published and result.0.recorded() == bytes and digest == sha256.sha256(bytes)
   }
 
   (name, track, index) = key
